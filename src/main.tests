@@ -1,0 +1,60 @@
+// These tests run the real main on a simulated network and clock.
+import tasks
+import server/scenarios { checkpoint, close, send_sigterm, wait, write_bytes }
+
+const greeting = "Circling With Storks. What's your name, pilot?\n"
+
+fn with_server(scenario: fn()) {
+  scenarios.run(main, settings: ["--listen", "127.0.0.1:8090"], scenario)
+}
+
+// Sends text on the named connection, which stays open, and returns what arrives within a second.
+fn send(connection: Str, text: Str) -> Text {
+  write_bytes(connection, text, 1s).bytes().utf8_lossy()
+}
+
+fn receive(connection: Str) -> Text { send(connection, "") }
+
+fn join(name: Str) { expect send(name, "{name}\n").contains("Welcome, {name}.") }
+
+test "a name is held until its pilot leaves" with scenarios {
+  with_server(() => {
+    expect receive("first") == greeting
+    expect send("first", " Ann\r\n").starts_with("Welcome, ann. Pilots here: 1.")
+    expect send("second", "ann\n") == greeting + "That name is taken. Try another.\n"
+
+    close("first")
+    wait(1s)
+    expect send("second", "ann\n").starts_with("Welcome, ann. Pilots here: 1.")
+    expect send("second", "quit\n") == "Goodbye.\n"
+    join("ann")
+  })
+}
+
+test "a line that isn't a name closes the connection" with scenarios {
+  with_server(() => {
+    name = each("", "ann lee", "a\u{1b}[2J", "é", "abcdefghijklmnopq")
+    reply = write_bytes("a", "{name}\n", 1s)
+    expect reply.bytes() == greeting + "A name is 1 to 16 letters, from a to z. Goodbye.\n"
+    expect reply.is_closed()
+  })
+}
+
+test "of several clients that ask for a name at once, one gets it" with scenarios {
+  with_server(() => {
+    replies = simulate(only: [], () => tasks.map_index(3, i => send("client-{i}", "ann\n")))
+    expect replies.count(reply => reply.contains("Welcome, ann.")) == 1
+    expect replies.count(reply => reply.contains("That name is taken.")) == 2
+  })
+}
+
+test "a shutdown says goodbye, and doesn't wait for an idle pilot" with scenarios {
+  with_server(() => {
+    join("ann")
+    since = checkpoint()
+    send_sigterm()
+    expect since.exit_codes() == [0]
+    expect checkpoint().at - since.at < 3000
+    expect receive("ann") == "The airfield is closing. Goodbye.\n"
+  })
+}

@@ -1,0 +1,84 @@
+// Handles one connection: it asks for a name, and then passes lines between the pilot and the club.
+import net
+import shared_state
+import tasks
+import server/listener
+import ./club { SharedClub }
+import ./outbox { max_outbox_size }
+
+const max_pilots = 500
+const max_line_size = 256
+const max_name_size = 16
+
+// A pilot may be silent for a whole glide, or while waiting for a friend.
+const pilot_idle_timeout = 30m
+
+pub const options: listener.Options = listener.Options {
+  max_connections: max_pilots,
+  files_per_connection: 0,
+  memory_per_connection: 2 * max_outbox_size,
+  shutdown_timeout: 4s,
+  limits: tasks.Limits { cpu: :per_slice(10s), memory: 16 << 20 },
+}
+
+// However a connection ends, its Member is dropped, and that frees the name.
+unique type Member { name: Text } cleanup leave(name)
+
+fn leave(name: Str) {
+  shared_state.change(SharedClub, (state, _) => state.leave(name))
+}
+
+pub fn handle_connection(edit connection: listener.Connection) {
+  member = sign_in(edit connection) else return
+  name = member.name
+  connection.idle_timeout = pilot_idle_timeout
+  loop {
+    outbox = shared_state.change(SharedClub, (state, _) => state.take_outbox(name))
+    connection.send(outbox.text)
+    if outbox.is_last { return }
+
+    connection.mark_idle()
+    line = connection.read_line_or(
+      max_line_size,
+      club.output_signal(name),
+      () => shared_state.read(SharedClub, state => state.has_output(name)),
+    ) else continue
+    if line == "quit" { return connection.send("Goodbye.\n") }
+  }
+}
+
+// A line that isn't a name ends the connection, since the client may speak some other protocol.
+fn sign_in(edit connection: listener.Connection) -> Member? {
+  connection.send("Circling With Storks. What's your name, pilot?\n")
+  loop {
+    connection.mark_idle()
+    name = parse_name(connection.read_line(max_line_size)) else {
+      connection.send("A name is 1 to {max_name_size} letters, from a to z. Goodbye.\n")
+      return none
+    }
+
+    if shared_state.change(SharedClub, (state, tx) => state.join(edit tx, name)) {
+      return Member { name }
+    }
+
+    connection.send("That name is taken. Try another.\n")
+  }
+}
+
+// Other pilots are shown the name, so it mustn't be able to pass for anything else.
+fn parse_name(line: [u8]) -> Text? {
+  name = (try line.utf8()).trim().lower_ascii()
+  is_name = 1 <= name.size <= max_name_size and name.bytes.all(byte => byte is 'a'..='z')
+  if is_name { name } else { none }
+}
+
+// The listener calls this whenever a connection ends, unless handle_connection returned normally.
+pub fn send_goodbye(socket: net.Conn, reason: listener.EndReason) {
+  match reason {
+    :full => _ = Net.write(socket, "The sky is full. Try again later.\n")
+    :draining => _ = Net.write(socket, "The airfield is closing. Goodbye.\n")
+    :idle => _ = Net.write(socket, "You've been silent for too long. Goodbye.\n")
+    :too_long => _ = Net.write(socket, "That line is too long. Goodbye.\n")
+    :stopped(_) | :closed | :aborted => {}
+  }
+}
