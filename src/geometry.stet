@@ -1,0 +1,112 @@
+// Places, directions and straight lines on the map, in whole metres.
+
+pub const world_size = 24_000
+
+pub type Coordinate = Int where 0 <= it <= world_size
+pub type Distance = Int where 0 <= it <= 2 * world_size
+pub type Bearing = Int where 0 <= it < 360  // Degrees clockwise from north.
+
+// Measured from the south-west corner of the map.
+pub data Point { east: Coordinate, north: Coordinate }
+
+pub data Offset { east: Int, north: Int }
+
+// The rows are in clockwise order.
+pub table Compass | label: Str | bearing: Bearing {
+  north           | "N"        | 0
+  north_east      | "NE"       | 45
+  east            | "E"        | 90
+  south_east      | "SE"       | 135
+  south           | "S"        | 180
+  south_west      | "SW"       | 225
+  west            | "W"        | 270
+  north_west      | "NW"       | 315
+}
+
+pub fn nearest_compass(bearing: Bearing) -> Compass { Compass.all[(bearing + 22) / 45 % 8] }
+
+pub fn Offset.bearing(self) -> Bearing {
+  degrees = F64(@east).atan2(F64(@north)).to_degrees()
+  rounded(degrees).floor_mod(360)
+}
+
+pub fn offset_toward(bearing: Bearing, distance: Distance) -> Offset {
+  angle = F64(bearing).to_radians()
+  Offset { east: rounded(angle.sin() * F64(distance)), north: rounded(angle.cos() * F64(distance)) }
+}
+
+fn rounded(value: F64) -> Int {
+  value.round().to_int() else panic("angles and distances are small")
+}
+
+pub fn Point.offset_to(self, other: Point) -> Offset {
+  Offset { east: other.east - @east, north: other.north - @north }
+}
+
+pub fn Point.bearing_to(self, other: Point) -> Bearing { @offset_to(other).bearing() }
+
+pub fn Point.squared_distance_to(self, other: Point) -> Int {
+  Offset { east, north } = @offset_to(other)
+  east * east + north * north
+}
+
+// Rounded up, so that a glide is never thought shorter than it is.
+pub fn Point.distance_to(self, other: Point) -> Distance {
+  claim result * result >= @squared_distance_to(other)
+  claim result == 0 or (result - 1) * (result - 1) < @squared_distance_to(other)
+
+  squared = @squared_distance_to(other)
+  root = squared.isqrt()
+  if root * root == squared { root } else { root + 1 }
+}
+
+pub fn Point.is_within(self, radius: Distance, other: Point) -> Bool {
+  @squared_distance_to(other) <= radius * radius
+}
+
+// Whatever drifts against the edge of the map slides along it.
+pub fn Point.moved(self, offset: Offset) -> Point {
+  Point {
+    east: (@east + offset.east).clamp(0, world_size),
+    north: (@north + offset.north).clamp(0, world_size),
+  }
+}
+
+// Returns the point at that bearing and distance, or where the way there leaves the map.
+pub fn Point.toward(self, bearing: Bearing, distance: Distance) -> Point {
+  whole = offset_toward(bearing, distance)
+  share = min(share_on_map(@east, whole.east), share_on_map(@north, whole.north))
+  @moved(Offset {
+    east: rounded(F64(whole.east) * share),
+    north: rounded(F64(whole.north) * share),
+  })
+}
+
+fn share_on_map(start: Coordinate, change: Int) -> F64 {
+  room = if change < 0 { start } else { world_size - start }
+  if change.abs() <= room { 1.0 } else { F64(room) / F64(change.abs()) }
+}
+
+pub type Line { pub readonly from: Point, pub readonly to: Point, pub readonly length: Distance }
+
+pub fn Line.new(from: Point, to: Point) -> Line { Line { from, to, length: from.distance_to(to) } }
+
+// Returns the point that's this many metres along the line.
+pub fn Line.at(self, metres: Int) -> Point {
+  require 0 <= metres <= @length
+  claim if metres == @length { result == @to } else if metres == 0 { result == @from }
+
+  if metres == @length { return @to }
+  Point {
+    east: blend(@from.east, @to.east, metres, @length),
+    north: blend(@from.north, @to.north, metres, @length),
+  }
+}
+
+// Returns the value that's `part` out of `whole` of the way from `start` to `end`.
+pub fn blend(start: Int, end: Int, part: Int, whole: Int) -> Int {
+  require 0 <= part <= whole, whole > 0
+  claim min(start, end) <= result <= max(start, end)
+
+  start + (end - start) * part / whole
+}

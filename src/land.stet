@@ -1,0 +1,73 @@
+// The ground, and the named places on it. Nothing here is hidden from pilots.
+import ./geometry { Line, Point, blend, world_size }
+
+// Heights are in millimetres above the sea, so that a glide loses a whole number for each metre.
+pub const metre = 1000
+
+pub type Elevation = Int where 0 <= it <= 3000 * metre
+
+// The ground is surveyed at a square grid of posts, and slopes evenly between them. There's a row
+// and a column beyond the map, so that every point has a post on each side.
+const post_spacing = 500
+const posts_per_side = world_size / post_spacing + 2
+
+pub const field_radius = 300
+
+// How quickly a field warms in the sun, and how strong its rising air is.
+pub table Crop | warmth: Int {
+  meadow       | 3
+  wheat        | 4
+  stubble      | 5
+}
+
+pub data Field { name: Text, position: Point, crop: Crop }
+pub data Landmark { name: Text, position: Point }
+
+pub type Land {
+  posts: List<Elevation>,
+  pub readonly fields: List<Field>,
+  pub readonly landmarks: List<Landmark>,
+} where posts.size == posts_per_side * posts_per_side
+
+pub fn survey(
+  take fields: List<Field>,
+  take landmarks: List<Landmark>,
+  elevation: fn(Point) -> Elevation,
+) -> Land {
+  posts = List.filled_by(posts_per_side * posts_per_side, index => elevation(Point {
+    east: min(index % posts_per_side * post_spacing, world_size),
+    north: min(index / posts_per_side * post_spacing, world_size),
+  }))
+
+  Land { posts, fields, landmarks }
+}
+
+fn Land.post(self, column: Int, row: Int) -> Elevation { @posts[row * posts_per_side + column] }
+
+pub fn Land.ground(self, point: Point) -> Elevation {
+  column = point.east / post_spacing
+  row = point.north / post_spacing
+  across = point.east % post_spacing
+  south = blend(@post(column, row), @post(column + 1, row), across, post_spacing)
+  north = blend(@post(column, row + 1), @post(column + 1, row + 1), across, post_spacing)
+  blend(south, north, point.north % post_spacing, post_spacing)
+}
+
+pub fn Land.field_at(self, point: Point) -> read Field? {
+  @fields.first_where(field => field.position.is_within(field_radius, point))
+}
+
+pub fn Land.field_named(self, name: Str) -> read Field? {
+  @fields.first_where(field => field.name == name)
+}
+
+// Finds a landmark or a field.
+pub fn Land.place_named(self, name: Str) -> Point? {
+  @landmarks.first_where(landmark => landmark.name == name)?.position
+    else @field_named(name)?.position
+}
+
+test "the ground slopes evenly between posts, right up to the edge of the map" (point: Point) {
+  slope = survey([], [], post => 100 * post.east + 20 * post.north)
+  expect slope.ground(point) == 100 * point.east + 20 * point.north
+}
