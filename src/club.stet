@@ -2,7 +2,10 @@
 // as it was and the other pilots carry on.
 import shared_state { SharedState, Table, Tx, Visitor }
 import tasks
+import ./command { Command }
 import ./outbox { Outbox }
+import ./report
+import ./valley { valley }
 
 const output_added = tasks.Notify.new()
 
@@ -25,6 +28,16 @@ pub fn Club.join(edit self, edit tx: Tx, name: Str) -> Bool {
 }
 
 pub fn Club.leave(edit self, name: Str) { @pilots.remove(name) }
+
+pub fn Club.obey(edit self, edit tx: Tx, name: Str, request: Command) {
+  reply = match request {
+    :map => report.map(valley)
+    :help => command.help
+    :quit => return @pilots.at_to_edit(name).outbox.close()
+  }
+
+  @tell(edit tx, name, reply)
+}
 
 pub fn Club.tell(edit self, edit tx: Tx, name: Str, lines: Str) {
   @pilots.at_to_edit(name).outbox.add(lines)

@@ -58,3 +58,21 @@ test "a shutdown says goodbye, and doesn't wait for an idle pilot" with scenario
     expect receive("ann") == "The airfield is closing. Goodbye.\n"
   })
 }
+
+test "a mistyped command is forgiven, and a blank line is ignored" with scenarios {
+  with_server(() => {
+    join("ann")
+    expect send("ann", "mpa\n \n") == "Say again? Type help for the commands.\n"
+    expect send("ann", "help\n").contains("help, quit")
+  })
+}
+
+test "the map shows every field and landmark" with scenarios {
+  with_server(() => {
+    join("ann")
+    reply = send("ann", "map\n")
+    picture = reply.lines()[1..25].map(row => row[1..49]).join("")
+    for letter in "abcdefghijklmnopqrstuvwyzACW".bytes { expect picture.has(letter) }
+    expect reply.contains("Landmarks: abbey castle windmill\nFields:    ash barley")
+  })
+}

@@ -17,6 +17,11 @@ pub fn Outbox.add(edit self, lines: Str) {
   @text.add(if @is_last { "You fell too far behind. Goodbye.\n" } else { "{lines}\n" })
 }
 
+pub fn Outbox.close(edit self) {
+  @add("Goodbye.")
+  @is_last = true
+}
+
 test "an outbox that overflows ends with a goodbye, and then stops growing" {
   var outbox = Outbox()
   line = "x".repeat(1023)

@@ -4,6 +4,7 @@ import shared_state
 import tasks
 import server/listener
 import ./club { SharedClub }
+import ./command
 import ./outbox { max_outbox_size }
 
 const max_pilots = 500
@@ -43,7 +44,15 @@ pub fn handle_connection(edit connection: listener.Connection) {
       club.output_signal(name),
       () => shared_state.read(SharedClub, state => state.has_output(name)),
     ) else continue
-    if line == "quit" { return connection.send("Goodbye.\n") }
+    if line.trim().is_empty() { continue }
+
+    // A slip of the fingers mustn't end a flight.
+    request = command.parse(line) else {
+      connection.send("Say again? Type help for the commands.\n")
+      continue
+    }
+
+    shared_state.change(SharedClub, (state, tx) => state.obey(edit tx, name, request))
   }
 }
 
