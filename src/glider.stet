@@ -1,0 +1,131 @@
+// How a glider flies. Only this module can change a glider's height or speed.
+import ./air { Air, Altitude, Wind, tick_seconds }
+import ./geometry { Distance, Line, Point }
+import ./land { Land, metre }
+
+// Speed is in metres a second, and sink in millimetres a second.
+pub table Pace | speed: Int | sink: Int {
+  circling     | 18         | 900
+  best_glide   | 24         | 1200
+  fast         | 36         | 2700
+}
+
+// The height that this speed is worth, which is its square over twice the pull of gravity.
+pub fn Pace.speed_height(self) -> Int { @speed * @speed * metre * 100 / 1962 }
+
+// The pilot aims into the wind by enough to stay on the line.
+pub data Course { line: Line, flown: Distance = 0, is_landing: Bool } where flown <= line.length
+
+pub type Order = circle | fly_to(Point) | land_at(Point) | speed_up | slow_down
+
+pub type Progress = flying | arrived | landed | hit_ground
+
+pub type Glider {
+  pub readonly position: Point,  // When it circles, this is the middle of the circle.
+  pub readonly altitude: Altitude,
+  pub readonly pace: Pace = :circling,
+  pub readonly course: Course? = none,  // With no course, it circles.
+  pub readonly is_hurrying: Bool = false,
+}
+
+pub fn Glider.new(position: Point, altitude: Altitude) -> Glider { Glider { position, altitude } }
+
+// Height and speed together, as the height that they're worth.
+pub fn Glider.energy(self) -> Int { @altitude + @pace.speed_height() }
+
+pub fn Glider.steer(edit self, order: Order) {
+  claim @energy() == old @energy() and @position == old @position
+
+  match order {
+    :circle => @course = none
+    :fly_to(point) => @course = Course { line: Line(@position, point), is_landing: false }
+    :land_at(point) => {
+      @course = Course { line: Line(@position, point), is_landing: true }
+      @is_hurrying = false
+    }
+    :speed_up => @is_hurrying = true
+    :slow_down => @is_hurrying = false
+  }
+}
+
+// Flies for one tick, in the air that's at the glider's position.
+pub fn Glider.fly(edit self, land: Land, here: Air) -> Progress {
+  // It gains no more than the air rose, and in air that isn't rising it always pays for a tick.
+  claim @energy() <= old @energy() + here.lift * tick_seconds
+  claim if here.lift == 0 and result is :flying { @energy() < old @energy() }
+  claim (result is :hit_ground) == (@altitude <= land.ground(@position))
+
+  course = @course else return @circle(land, here)
+  @glide(land, here, course)
+}
+
+fn Glider.circle(edit self, land: Land, here: Air) -> Progress {
+  @change_pace(:circling)
+  @altitude += @climb_per_tick(here)
+  drift = Line(@position, @position.moved(here.wind.drift()))
+  if @travel(land, drift, 0, drift.length, 0) { :flying } else { :hit_ground }
+}
+
+fn Glider.glide(edit self, land: Land, here: Air, course: Course) -> Progress {
+  @change_pace(if @is_hurrying { :fast } else { :best_glide })
+  stride = ground_covered(@pace, here.wind, course.line)
+  flown = min(course.flown + stride, course.line.length)
+
+  // Rounding down keeps the glider from gaining what the air didn't give it.
+  slope = @climb_per_tick(here).floor_div(stride)
+  if not @travel(land, course.line, course.flown, flown, slope) { return :hit_ground }
+  if flown < course.line.length {
+    @course = Course { ..course, flown }
+    return :flying
+  }
+
+  @course = none
+  if course.is_landing { :landed } else { :arrived }
+}
+
+// Speed is bought with height, and sold for it.
+fn Glider.change_pace(edit self, pace: Pace) {
+  @altitude = @energy() - pace.speed_height()
+  @pace = pace
+}
+
+fn Glider.climb_per_tick(self, here: Air) -> Int { (here.lift - @pace.sink) * tick_seconds }
+
+// Returns how many metres of the line a glider covers in a tick.
+fn ground_covered(pace: Pace, wind: Wind, line: Line) -> Int {
+  claim result > 0
+
+  through_air = pace.speed * tick_seconds
+  if line.length == 0 { return through_air }
+  way = line.from.offset_to(line.to)
+  tailwind = (wind.east * way.east + wind.north * way.north) / line.length
+  crosswind = (wind.east * way.north - wind.north * way.east) / line.length
+  covered = (through_air * through_air - crosswind * crosswind).isqrt() + tailwind
+  if covered <= 0 { panic("a glider is much faster than the wind") }
+  covered
+}
+
+// Moves along part of a line, climbing by `slope` for each metre. It stops and returns false at the
+// first metre that isn't above the ground, so no hill is too thin to be hit.
+fn Glider.travel(edit self, land: Land, line: Line, first: Int, last: Int, slope: Int) -> Bool {
+  require 0 <= first <= last <= line.length
+  claim result == every metres in first..=last {
+    old @altitude + slope * (metres - first) > land.ground(line.at(metres))
+  }
+
+  claim result == (@altitude > land.ground(@position))
+  claim if result {
+    @position == line.at(last) and @altitude == old @altitude + slope * (last - first)
+  }
+
+  claim @altitude <= old @altitude + max(slope * (last - first), 0)
+
+  start = @altitude
+  for metres in first..last + 1 {
+    @position = line.at(metres)
+    @altitude = start + slope * (metres - first)
+    if @altitude <= land.ground(@position) { return false }
+  }
+
+  true
+}
