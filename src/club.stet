@@ -4,25 +4,26 @@ import shared_state { SharedState, Table, Tx, Visitor }
 import tasks
 import ./command { Command }
 import ./outbox { Outbox }
-import ./report
+import ./pilot { Pilot }
+import ./sky { Sky }
 import ./valley { valley }
 
 const output_added = tasks.Notify.new()
 
 pub shared port SharedClub = SharedState<Club>
 
-type Pilot { outbox: Outbox = Outbox() }
-
-pub type Club { pilots: Table<Text, Pilot> = Table() }
+pub type Club { sky: Sky, pilots: Table<Text, Pilot> = Table() }
 
 fn Club.visit_tables(edit self, edit visitor: Visitor) { @pilots.visit(edit visitor) }
 
-pub fn new() -> SharedState<Club> { shared_state.new(Club {}, Club.visit_tables) }
+pub fn new(seed: u64) -> SharedState<Club> {
+  shared_state.new(Club { sky: Sky(valley, seed) }, Club.visit_tables)
+}
 
 // Returns false if the name is taken.
 pub fn Club.join(edit self, edit tx: Tx, name: Str) -> Bool {
   if @pilots.has(name) { return false }
-  @pilots.put(name, Pilot {})
+  @pilots.put(name, Pilot())
   @tell(edit tx, name, "Welcome, {name}. Pilots here: {@pilots.size()}.")
   true
 }
@@ -30,16 +31,20 @@ pub fn Club.join(edit self, edit tx: Tx, name: Str) -> Bool {
 pub fn Club.leave(edit self, name: Str) { @pilots.remove(name) }
 
 pub fn Club.obey(edit self, edit tx: Tx, name: Str, request: Command) {
-  reply = match request {
-    :map => report.map(valley)
-    :help => command.help
-    :quit => return @pilots.at_to_edit(name).outbox.close()
-  }
-
-  @tell(edit tx, name, reply)
+  @pilots.at_to_edit(name).obey(request)
+  tx.wake_all(output_signal(name))
 }
 
-pub fn Club.tell(edit self, edit tx: Tx, name: Str, lines: Str) {
+// Moves the sky and every glider on by one tick.
+pub fn Club.advance(edit self, edit tx: Tx) {
+  @sky.advance()
+  for name in @pilots.keys_where((_, pilot) => pilot.flight is not none) {
+    @pilots.at_to_edit(name).advance(@sky)
+    tx.wake_all(output_signal(name))
+  }
+}
+
+fn Club.tell(edit self, edit tx: Tx, name: Str, lines: Str) {
   @pilots.at_to_edit(name).outbox.add(lines)
   tx.wake_all(output_signal(name))
 }

@@ -1,22 +1,81 @@
 // What a pilot can type.
+import ./geometry { Bearing, Compass, Distance, world_size }
 
-pub type Command = map | help | quit
+pub type ReadingInterval = Int where 1 <= it <= 60  // In ticks.
+
+// A command that only makes sense in the air.
+pub type InFlight =
+  | fly_toward(bearing: Bearing, distance: Distance)
+  | fly_to(place: Text)
+  | circle
+  | fast
+  | slow
+  | land_at(field: Text)
+
+pub type Command = launch | in_flight(InFlight) | every(ReadingInterval) | map | help | quit
 
 pub const help = """
-  map             the valley and its places
+  launch          take a tow from the home field
+  fly 270, fly w  glide on a bearing, or toward a point of the compass
+  fly w 300       glide that many metres, and then circle
+  fly abbey       glide to a landmark or a field, and then circle
+  circle (c)      circle here, drifting with the wind
+  fast, slow      glide at 130 km/h (13 to 1), or at 86 km/h (20 to 1)
+  land ash        glide to a field and land there
+  map (m)         the valley and its places
+  every 5         get a climb reading every 5 ticks (1 to 60)
   help, quit
   """
+
+// No course is longer than this, so it stands for "until the edge of the map".
+const all_the_way = 2 * world_size
 
 pub fn parse(line: [u8]) -> Command? {
   text = (try line.utf8()).lower_ascii()
   match text.words().list() {
+    ["launch"] => :launch
+    ["every", ticks] => :every(try ReadingInterval.of(try ticks.parse_digits(10)))
     ["map" | "m"] => :map
     ["help" | "?"] => :help
     ["quit"] => :quit
+    words => :in_flight(try parse_in_flight(words))
+  }
+}
+
+fn parse_in_flight(words: [Str]) -> InFlight? {
+  match words {
+    ["fly", word] if parse_bearing(word) is some(bearing) => :fly_toward(bearing, all_the_way)
+    ["fly", place] => :fly_to(place)
+    ["fly", word, metres] => {
+      :fly_toward(try parse_bearing(word), try Distance.of(try metres.parse_digits(10)))
+    }
+    ["circle" | "c"] => :circle
+    ["fast"] => :fast
+    ["slow"] => :slow
+    ["land", field] => :land_at(field)
     else => none
   }
 }
 
+fn parse_bearing(word: Str) -> Bearing? {
+  if word == "360" { return 0 }
+  if word.parse_digits(10) is some(degrees) { return Bearing.of(degrees) }
+  Compass.all.first_where(
+    point => point.label.equals_no_case_ascii(word) or point.name == word
+  )?.bearing
+}
+
 expect parse(" MAP ") == :map
-expect parse("map please") is none
-expect parse([0xff]) is none
+expect parse("fly 047") == :in_flight(:fly_toward(47, 48_000))
+expect parse("fly 360") == :in_flight(:fly_toward(0, 48_000))
+expect parse("fly NW 300") == :in_flight(:fly_toward(315, 300))
+expect parse("fly south 0") == :in_flight(:fly_toward(180, 0))
+expect parse("fly abbey") == :in_flight(:fly_to("abbey"))
+expect parse("every 60") == :every(60)
+
+test "a command that's out of range or out of shape is refused" {
+  line = each("map please", "fly", "fly 361 5", "fly n -5", "fly n 48001", "every 0", "every 61")
+  expect parse(line) is none
+  expect parse("fly n 99999999999999999999999") is none
+  expect parse([0xff]) is none
+}

@@ -1,22 +1,27 @@
-// storks --listen HOST:PORT
+// storks --listen HOST:PORT [--tick 1s] [--seed N]
 //
 // Serves one gliding sky, which pilots reach with any line-by-line client.
 
 import cli
 import net
+import shared_state
 import tasks
 import server/listener
 import ./club { SharedClub }
 import ./talk
 
+type TickTime = Duration where it >= 1ms, "has to be at least 1ms"
+
 data Options is cli.Cli {
   listen: net.Address,  // where pilots connect
+  tick: TickTime = 1s,  // how long it takes to play five seconds of flight
+  seed: u64?,           // which day's weather to fly in, or a new one each time
 }
 
 // The exit code is 2 for a bad option, and 1 for any other failure.
 fn main() {
-  Options { listen: address } = cli.read<Options>("storks")
-  with SharedClub = club.new() {
+  Options { listen: address, tick, seed } = cli.read<Options>("storks")
+  with SharedClub = club.new(seed else Random.bytes(8).load_le64(0)) {
     has_listened = listener.serve(
       address.host,
       address.port,
@@ -24,7 +29,15 @@ fn main() {
       port => Console.line("listening on {address.line_with_port(port)}"),
       connection => talk.handle_connection(edit connection),
       talk.send_goodbye,
+      background: () => run_sky(tick),
     )
     if not has_listened { tasks.quit(1) }
+  }
+}
+
+// If the machine can't keep up, the sky slows down for everyone alike.
+fn run_sky(tick: Duration) {
+  while tasks.sleep(tick) is :woke {
+    shared_state.change(SharedClub, (state, tx) => state.advance(edit tx))
   }
 }

@@ -1,11 +1,11 @@
 // These tests run the real main on a simulated network and clock.
 import tasks
-import server/scenarios { checkpoint, close, send_sigterm, wait, write_bytes }
+import server/scenarios { checkpoint, close, send_sigterm, wait, write_bytes, write_bytes_until }
 
 const greeting = "Circling With Storks. What's your name, pilot?\n"
 
 fn with_server(scenario: fn()) {
-  scenarios.run(main, settings: ["--listen", "127.0.0.1:8090"], scenario)
+  scenarios.run(main, settings: ["--listen", "127.0.0.1:8090", "--seed", "1"], scenario)
 }
 
 // Sends text on the named connection, which stays open, and returns what arrives within a second.
@@ -14,6 +14,13 @@ fn send(connection: Str, text: Str) -> Text {
 }
 
 fn receive(connection: Str) -> Text { send(connection, "") }
+
+// Sends text, and returns all that arrives until `wanted` has.
+fn send_until(connection: Str, text: Str, wanted: Str) -> Text {
+  reply = write_bytes_until(connection, text, 10m, so_far => so_far.bytes().contains(wanted))
+  expect reply.bytes().contains(wanted)
+  reply.bytes().utf8_lossy()
+}
 
 fn join(name: Str) { expect send(name, "{name}\n").contains("Welcome, {name}.") }
 
@@ -74,5 +81,38 @@ test "the map shows every field and landmark" with scenarios {
     picture = reply.lines()[1..25].map(row => row[1..49]).join("")
     for letter in "abcdefghijklmnopqrstuvwyzACW".bytes { expect picture.has(letter) }
     expect reply.contains("Landmarks: abbey castle windmill\nFields:    ash barley")
+  })
+}
+
+test "a pilot launches, gets readings, lands at a field and launches again" with scenarios {
+  with_server(() => {
+    join("ann")
+    expect send("ann", "circle\n") == "Launch first.\n"
+    log = send_until("ann", "launch\nlaunch\nland kiln\n", "You land at kiln.\n")
+    expect log.starts_with("The tow lets you go at 850 m, circling over home.\n")
+    expect log.contains("You're already flying.\nHeading in to land, 3.6 km at 308 NW.\n")
+    expect log.contains(
+      "02:30  +2.2 m/s  ++++    723 m, 573 m above ground  landing 292 m at 308 NW\n"
+    )
+    expect send("ann", "launch\n").starts_with("The tow lets you go at 850 m")
+  })
+}
+
+test "a pilot chooses how often readings come" with scenarios {
+  with_server(() => {
+    join("ann")
+    log = send_until("ann", "every 6\nlaunch\n", "01:30")
+    expect log.lines().filter(line => line.contains("above ground")).map(line => line[..5])
+      == ["00:30", "01:00", "01:30"]
+  })
+}
+
+test "an unknown place leaves the course as it was" with scenarios {
+  with_server(() => {
+    join("ann")
+    log = send_until("ann", "launch\nfly n 500\nfly atlantis\nland abbey\n", "You're there")
+    expect log.contains(
+      "Gliding 500 m at 000 N.\nThere's no such place. See the map.\nThere's no such field."
+    )
   })
 }

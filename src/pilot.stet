@@ -1,0 +1,81 @@
+// One pilot's seat: what each command does, and what the pilot is told as the flight goes on.
+import ./command { Command, InFlight, ReadingInterval }
+import ./flight { Flight }
+import ./glider { Order }
+import ./outbox { Outbox }
+import ./report
+import ./sky { Sky }
+import ./valley { home, valley }
+
+pub type Pilot {
+  pub outbox: Outbox = Outbox(),
+  pub readonly flight: Flight? = none,
+  reading_interval: ReadingInterval = 2,
+}
+
+pub fn Pilot.new() -> Pilot { Pilot {} }
+
+pub fn Pilot.obey(edit self, request: Command) {
+  // No command gives a glider energy, and that includes launching again.
+  claim if old @flight is some(before) {
+    @flight is some(after) and after.glider.energy() == before.glider.energy()
+  }
+
+  reply = match request {
+    :launch => @launch()
+    :in_flight(action) => {
+      if edit @flight is some(flight) { carry_out(edit flight, action) } else { "Launch first." }
+    }
+    :every(interval) => {
+      @reading_interval = interval
+      "A reading every {interval.with_noun("tick", "ticks")}."
+    }
+    :map => report.map(valley, @flight)
+    :help => command.help
+    :quit => return @outbox.close()
+  }
+
+  @outbox.add(reply)
+}
+
+fn Pilot.launch(edit self) -> Text {
+  if @flight is not none { return "You're already flying." }
+  flight = Flight(valley, home.position)
+  @flight = flight
+  report.launch(flight)
+}
+
+fn carry_out(edit flight: Flight, action: InFlight) -> Text {
+  claim flight.glider.energy() == old flight.glider.energy()
+
+  order: Order = match action {
+    :fly_toward(bearing, distance) => :fly_to(flight.glider.position.toward(bearing, distance))
+    :fly_to(place) =>
+      :fly_to(valley.place_named(place) else return "There's no such place. See the map.")
+    :circle => :circle
+    :fast => :speed_up
+    :slow => :slow_down
+    :land_at(field) => :land_at(
+      valley.field_named(field)?.position else return "There's no such field. See the map."
+    )
+  }
+
+  flight.steer(order)
+  report.order(flight.glider, order)
+}
+
+pub fn Pilot.advance(edit self, sky: Sky) {
+  edit flight = @flight else return
+  for event in flight.advance(valley, sky.weather) {
+    @outbox.add(report.event(valley, flight, event))
+    if event is :ended(_) {
+      @flight = none
+      return
+    }
+  }
+
+  if flight.ticks % @reading_interval == 0 {
+    here = sky.weather.air_at(flight.glider.position, flight.glider.altitude)
+    @outbox.add(report.reading(valley, flight, here))
+  }
+}

@@ -1,0 +1,34 @@
+// How numbers are written for pilots.
+import ./geometry { Bearing, Point, nearest_compass }
+import ./land { metre }
+
+pub fn height(millimetres: Int) -> Text { "{millimetres / metre} m" }
+
+pub fn distance(metres: Int) -> Text {
+  if metres < 1000 { "{metres} m" } else { "{tenths((metres + 50) / 100)} km" }
+}
+
+pub fn climb(millimetres_a_second: Int) -> Text {
+  rate = millimetres_a_second / 100
+  "{if rate < 0 { "-" } else { "+" }}{tenths(rate.abs())} m/s"
+}
+
+fn tenths(count: Size) -> Text { "{count / 10}.{count % 10}" }
+
+pub fn direction(bearing: Bearing) -> Text {
+  "{bearing.zero_pad(3)} {nearest_compass(bearing).label}"
+}
+
+pub fn way(from: Point, to: Point) -> Text {
+  if from == to { return "right here" }
+  "{distance(from.distance_to(to))} at {direction(from.bearing_to(to))}"
+}
+
+pub fn clock(time: Duration) -> Text {
+  "{(time.seconds() / 60).zero_pad(2)}:{(time.seconds() % 60).zero_pad(2)}"
+}
+
+expect [climb(-900), climb(-50), climb(2340)] == ["-0.9 m/s", "+0.0 m/s", "+2.3 m/s"]
+expect [distance(999), distance(1000), distance(12_960)] == ["999 m", "1.0 km", "13.0 km"]
+expect way(Point { east: 0, north: 0 }, Point { east: 3000, north: 4000 }) == "5.0 km at 037 NE"
+expect [clock(65s), clock(2h)] == ["01:05", "120:00"]
