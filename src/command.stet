@@ -11,6 +11,7 @@ pub type InFlight =
   | fast
   | slow
   | land_at(field: Text)
+  | fields
 
 pub type Command = launch | in_flight(InFlight) | every(ReadingInterval) | map | help | quit
 
@@ -22,6 +23,7 @@ pub const help = """
   circle (c)      circle here, drifting with the wind
   fast, slow      glide at 130 km/h (13 to 1), or at 86 km/h (20 to 1)
   land ash        glide to a field and land there
+  fields (f)      every field that a still-air glide would reach
   map (m)         the valley and its places
   every 5         get a climb reading every 5 ticks (1 to 60)
   help, quit
@@ -53,6 +55,7 @@ fn parse_in_flight(words: [Str]) -> InFlight? {
     ["fast"] => :fast
     ["slow"] => :slow
     ["land", field] => :land_at(field)
+    ["fields" | "f"] => :fields
     else => none
   }
 }

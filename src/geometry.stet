@@ -64,6 +64,12 @@ pub fn Point.is_within(self, radius: Distance, other: Point) -> Bool {
   @squared_distance_to(other) <= radius * radius
 }
 
+// Whether this is in the rectangle that has `a` and `b` as opposite corners.
+pub spec fn Point.is_between(self, a: Point, b: Point) -> Bool {
+  min(a.east, b.east) <= @east <= max(a.east, b.east)
+    and min(a.north, b.north) <= @north <= max(a.north, b.north)
+}
+
 // Whatever drifts against the edge of the map slides along it.
 pub fn Point.moved(self, offset: Offset) -> Point {
   Point {
@@ -100,6 +106,34 @@ pub fn Line.at(self, metres: Int) -> Point {
   Point {
     east: blend(@from.east, @to.east, metres, @length),
     north: blend(@from.north, @to.north, metres, @length),
+  }
+}
+
+// A line never doubles back.
+pub proof fn line_is_ordered(line: Line, first: Int, middle: Int, last: Int) {
+  require 0 <= first <= middle <= last <= line.length
+  claim line.at(middle).is_between(line.at(first), line.at(last))
+
+  if line.length > 0 {
+    blend_is_ordered(line.from.east, line.to.east, first, middle, line.length)
+    blend_is_ordered(line.from.east, line.to.east, middle, last, line.length)
+    blend_is_ordered(line.from.north, line.to.north, first, middle, line.length)
+    blend_is_ordered(line.from.north, line.to.north, middle, last, line.length)
+  }
+}
+
+proof fn blend_is_ordered(
+  start: Coordinate,
+  end: Coordinate,
+  less: Int,
+  more: Int,
+  whole: Distance,
+) {
+  require 0 <= less <= more <= whole, whole > 0
+  claim if start <= end {
+    blend(start, end, less, whole) <= blend(start, end, more, whole)
+  } else {
+    blend(start, end, less, whole) >= blend(start, end, more, whole)
   }
 }
 

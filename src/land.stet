@@ -44,13 +44,62 @@ pub fn survey(
 
 fn Land.post(self, column: Int, row: Int) -> Elevation { @posts[row * posts_per_side + column] }
 
+spec fn Land.highest_post_around(self, point: Point) -> Int {
+  column = point.east / post_spacing
+  row = point.north / post_spacing
+  max(
+    max(@post(column, row), @post(column + 1, row)),
+    max(@post(column, row + 1), @post(column + 1, row + 1)),
+  )
+}
+
 pub fn Land.ground(self, point: Point) -> Elevation {
+  claim result <= @highest_post_around(point)
+
   column = point.east / post_spacing
   row = point.north / post_spacing
   across = point.east % post_spacing
   south = blend(@post(column, row), @post(column + 1, row), across, post_spacing)
   north = blend(@post(column, row + 1), @post(column + 1, row + 1), across, post_spacing)
   blend(south, north, point.north % post_spacing, post_spacing)
+}
+
+// Returns a height that no ground exceeds, in the rectangle with these opposite corners.
+pub fn Land.ground_ceiling(self, a: Point, b: Point) -> Elevation {
+  claim every point: Point {
+    if point.is_between(a, b) { @ground(point) <= result }
+  }
+
+  west = min(a.east, b.east) / post_spacing
+  east = max(a.east, b.east) / post_spacing + 1
+  south = min(a.north, b.north) / post_spacing
+  north = max(a.north, b.north) / post_spacing + 1
+  var highest: Elevation = 0
+  for row in south..north + 1 {
+    invariant every done in south..row {
+      every column in west..=east { @post(column, done) <= highest }
+    }
+
+    spec before = highest
+    for column in west..east + 1 {
+      invariant before <= highest and every done in west..column { @post(done, row) <= highest }
+
+      highest = max(highest, @post(column, row))
+    }
+  }
+
+  prove every point: Point {
+    if point.is_between(a, b) { @highest_post_around(point) <= highest }
+  } by {
+    spec column = point.east / post_spacing
+    spec row = point.north / post_spacing
+    prove west <= column < east and south <= row < north
+    prove every corner in row..=row + 1 {
+      @post(column, corner) <= highest and @post(column + 1, corner) <= highest
+    }
+  }
+
+  highest
 }
 
 pub fn Land.field_at(self, point: Point) -> read Field? {

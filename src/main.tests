@@ -90,7 +90,7 @@ test "a pilot launches, gets readings, lands at a field and launches again" with
     expect send("ann", "circle\n") == "Launch first.\n"
     log = send_until("ann", "launch\nlaunch\nland kiln\n", "You land at kiln.\n")
     expect log.starts_with("The tow lets you go at 850 m, circling over home.\n")
-    expect log.contains("You're already flying.\nHeading in to land, 3.6 km at 308 NW.\n")
+    expect log.contains("You're already flying.\nHeading in to land, 3.6 km at 308 NW.")
     expect log.contains(
       "02:30  +2.2 m/s  ++++    723 m, 573 m above ground  landing 292 m at 308 NW\n"
     )
@@ -114,5 +114,22 @@ test "an unknown place leaves the course as it was" with scenarios {
     expect log.contains(
       "Gliding 500 m at 000 N.\nThere's no such place. See the map.\nThere's no such field."
     )
+  })
+}
+
+test "a pilot is told which fields are in reach, and fewer as the height runs out" with scenarios {
+  with_server(() => {
+    join("ann")
+    log = send_until("ann", "launch\nfields\nland ivy\n", "You come down in open country.")
+    expect log.contains("  gorse    stubble  3.1 km at 130 SE   530 m to spare\n")
+    expect not log.contains("  ivy ")  // It's within range, but behind the ridge.
+    expect log.contains(
+      "Heading in to land, 9.5 km at 084 E. It's out of reach unless you find lift!"
+    )
+
+    briefings = log.lines().filter(line => line.starts_with("Fields in reach: "))
+    expect briefings[0] == "Fields in reach: home 131 m, gorse 3.0 km, larch 3.4 km and 15 more."
+    expect briefings.last()
+      == "Fields in reach: gorse 2.9 km, larch 4.0 km, home 4.1 km and 11 more."
   })
 }

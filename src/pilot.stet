@@ -3,9 +3,12 @@ import ./command { Command, InFlight, ReadingInterval }
 import ./flight { Flight }
 import ./glider { Order }
 import ./outbox { Outbox }
+import ./reach { reachable_fields }
 import ./report
 import ./sky { Sky }
 import ./valley { home, valley }
+
+const briefing_interval = 15  // In ticks.
 
 pub type Pilot {
   pub outbox: Outbox = Outbox(),
@@ -52,6 +55,7 @@ fn carry_out(edit flight: Flight, action: InFlight) -> Text {
     :fly_toward(bearing, distance) => :fly_to(flight.glider.position.toward(bearing, distance))
     :fly_to(place) =>
       :fly_to(valley.place_named(place) else return "There's no such place. See the map.")
+    :fields => return report.fields(flight.glider, reachable_fields(valley, flight.glider))
     :circle => :circle
     :fast => :speed_up
     :slow => :slow_down
@@ -61,7 +65,7 @@ fn carry_out(edit flight: Flight, action: InFlight) -> Text {
   }
 
   flight.steer(order)
-  report.order(flight.glider, order)
+  report.order(valley, flight.glider, order)
 }
 
 pub fn Pilot.advance(edit self, sky: Sky) {
@@ -77,5 +81,10 @@ pub fn Pilot.advance(edit self, sky: Sky) {
   if flight.ticks % @reading_interval == 0 {
     here = sky.weather.air_at(flight.glider.position, flight.glider.altitude)
     @outbox.add(report.reading(valley, flight, here))
+  }
+
+  // The first briefing comes just after the launch.
+  if flight.ticks % briefing_interval == 1 {
+    @outbox.add(report.nearest_fields(reachable_fields(valley, flight.glider)))
   }
 }

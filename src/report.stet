@@ -5,6 +5,7 @@ import ./flight { Event, Flight }
 import ./geometry { nearest_compass }
 import ./glider { Glider, Order }
 import ./land { Land }
+import ./reach { Reachable }
 import ./units
 
 // The climb is what the air gives less what the glider sinks, so a change of speed doesn't show.
@@ -29,15 +30,43 @@ fn activity(glider: Glider, here: Air) -> Text {
   "circling, stronger to the {nearest_compass(side).label}"
 }
 
+const nothing_in_reach = "No field is in reach."
+
+pub fn fields(glider: Glider, reachable: [Reachable]) -> Text {
+  if reachable.is_empty() { return nothing_in_reach }
+  rows = reachable.map(listed => {
+    way = units.way(glider.position, listed.field.position)
+    "  {listed.field.name.pad_end(8)} {listed.field.crop.name.pad_end(8)} {way.pad_end(18)} {units.height(listed.spare)} to spare"
+  })
+
+  "Fields in reach in still air:\n{rows.join("\n")}"
+}
+
+pub fn nearest_fields(reachable: [Reachable]) -> Text {
+  if reachable.is_empty() { return nothing_in_reach }
+  nearest =
+    reachable.first_items(3).map(listed => "{listed.field.name} {units.distance(listed.distance)}")
+  more = reachable.size - nearest.size
+  "Fields in reach: {nearest.join(", ")}{if more > 0 { " and {more} more" } else { "" }}."
+}
+
 pub fn launch(flight: Flight) -> Text {
   "The tow lets you go at {units.height(flight.glider.altitude)}, circling over home."
 }
 
-pub fn order(glider: Glider, given: Order) -> Text {
+pub fn order(land: Land, glider: Glider, given: Order) -> Text {
   match given {
     :circle => "Circling."
     :fly_to(point) => "Gliding {units.way(glider.position, point)}."
-    :land_at(point) => "Heading in to land, {units.way(glider.position, point)}."
+    :land_at(point) => {
+      outlook = if reach.height_to_spare(land, glider, point) is some(spare) {
+        "In still air you have {units.height(spare)} to spare."
+      } else {
+        "It's out of reach unless you find lift!"
+      }
+
+      "Heading in to land, {units.way(glider.position, point)}. {outlook}"
+    }
     :speed_up => "You'll glide fast."
     :slow_down => "You'll glide at the speed that goes farthest."
   }

@@ -1,0 +1,102 @@
+// Which fields a glider can get to in still air.
+import ./air { Altitude }
+import ./geometry { Distance, Line, Point }
+import ./glider { Glider, Pace }
+import ./land { Field, Land }
+
+// At its best glide, a glider loses this many millimetres for each metre.
+const glide_slope = Pace.best_glide.sink / Pace.best_glide.speed
+
+const leg_length = 400
+
+// `spare` is the least height that the glide has above the ground, anywhere along the way.
+pub data Reachable { field: Field, distance: Distance, spare: Int }
+
+// The height above the ground, at this many metres into a still-air glide.
+fn clearance(land: Land, line: Line, start: Altitude, metres: Int) -> Int {
+  require 0 <= metres <= line.length
+
+  start - glide_slope * metres - land.ground(line.at(metres))
+}
+
+// The altitude that a glider has once it has settled at its best glide.
+fn start_of_glide(glider: Glider) -> Altitude { glider.energy() - Pace.best_glide.speed_height() }
+
+pub spec fn glide_clears(land: Land, glider: Glider, to: Point) -> Bool {
+  line = Line(glider.position, to)
+  every metres in 0..=line.length { clearance(land, line, start_of_glide(glider), metres) > 0 }
+}
+
+// Nearest first.
+pub fn reachable_fields(land: Land, glider: Glider) -> List<Reachable> {
+  claim every listed in result { glide_clears(land, glider, listed.field.position) }
+  claim every field in land.fields {
+    if glide_clears(land, glider, field.position) { result.any(listed => listed.field == field) }
+  }
+
+  var found = List<Reachable>()
+  for field in land.fields {
+    if height_to_spare(land, glider, field.position) is some(spare) {
+      found.push(Reachable { field, distance: glider.position.distance_to(field.position), spare })
+    }
+  }
+
+  found.sort_by(listed => listed.distance)
+  found
+}
+
+// Returns none if a still-air glide to that point would meet the ground.
+pub fn height_to_spare(land: Land, glider: Glider, to: Point) -> Int? {
+  claim (result is not none) == glide_clears(land, glider, to)
+
+  line = Line(glider.position, to)
+  start = start_of_glide(glider)
+
+  // Most fields are plainly too far.
+  if clearance(land, line, start, line.length) <= 0 { return none }
+  least = least_clearance(land, line, start)
+  if least > 0 { least } else { none }
+}
+
+// Goes a leg at a time, and only looks at each metre where the ground nearby is high enough to
+// matter.
+fn least_clearance(land: Land, line: Line, start: Altitude) -> Int {
+  claim every metres in 0..=line.length { result <= clearance(land, line, start, metres) }
+  claim any metres in 0..=line.length { result == clearance(land, line, start, metres) }
+
+  var least = clearance(land, line, start, line.length), first = 0
+  while first < line.length {
+    invariant 0 <= first <= line.length and least <= clearance(land, line, start, line.length)
+    invariant every done in 0..first { least <= clearance(land, line, start, done) }
+    invariant any lowest in 0..=line.length { least == clearance(land, line, start, lowest) }
+
+    last = min(first + leg_length, line.length)
+    if clearance_floor(land, line, start, first, last) < least {
+      for metres in first..last {
+        invariant least <= clearance(land, line, start, line.length)
+        invariant every done in 0..metres { least <= clearance(land, line, start, done) }
+        invariant any lowest in 0..=line.length { least == clearance(land, line, start, lowest) }
+
+        least = min(least, clearance(land, line, start, metres))
+      }
+    }
+
+    first = last
+  }
+
+  least
+}
+
+// A quick bound, from the lowest point of a leg and the highest ground near it.
+fn clearance_floor(land: Land, line: Line, start: Altitude, first: Int, last: Int) -> Int {
+  require 0 <= first <= last <= line.length
+  claim every metres in first..=last { result <= clearance(land, line, start, metres) }
+
+  prove every metres in first..=last {
+    line.at(metres).is_between(line.at(first), line.at(last))
+  } by {
+    geometry.line_is_ordered(line, first, metres, last)
+  }
+
+  start - glide_slope * last - land.ground_ceiling(line.at(first), line.at(last))
+}

@@ -1,0 +1,67 @@
+import ./air { Air }
+import ./glider { Progress }
+import ./land { metre }
+import ./valley { valley }
+
+const origin = Point { east: 2000, north: 12_000 }
+const near = Field { name: "near", position: Point { east: 2000, north: 15_000 }, crop: :wheat }
+const far = Field { name: "far", position: Point { east: 12_000, north: 12_000 }, crop: :wheat }
+
+// A glider that will be at this altitude when it has sped up from circling to its best glide.
+fn gliding_from(altitude: Altitude) -> Glider {
+  Glider(origin, altitude + Pace.best_glide.speed_height() - Pace.circling.speed_height())
+}
+
+fn with_ridge(height: Int) -> Land {
+  land.survey([far, near], [], post => if post.east == 7000 { height } else { 0 })
+}
+
+fn listed(over: Land, flier: Glider) -> List<(Text, Int)> {
+  reachable_fields(over, flier).map(found => (found.field.name, found.spare))
+}
+
+fn try_to_land(take flier: Glider, at: Point) -> Progress {
+  flier.steer(:land_at(at))
+  loop {
+    progress = flier.fly(valley, Air {})
+    if progress is not :flying { return progress }
+  }
+}
+
+test "a field is listed from the first millimetre that reaches it, nearest first" {
+  flat = with_ridge(0)
+  expect listed(flat, gliding_from(150 * metre)) == []
+  expect listed(flat, gliding_from(500 * metre)) == [("near", 350 * metre)]
+  expect listed(flat, gliding_from(500 * metre + 1)) == [("near", 350 * metre + 1), ("far", 1)]
+}
+
+test "a ridge hides a field that's within range, and limits the height to spare" {
+  high = gliding_from(1000 * metre)
+  expect listed(with_ridge(750 * metre), high) == [("near", 850 * metre)]
+  expect listed(with_ridge(740 * metre), high) == [("near", 850 * metre), ("far", 10 * metre)]
+}
+
+test "a glider can land at the field it's over, if it has the height to gain speed" {
+  flat = with_ridge(0)
+  expect listed(flat, Glider(near.position, 20 * metre)).map(((name, _)) => name) == ["near"]
+  expect listed(flat, Glider(near.position, 10 * metre)) == []
+}
+
+type Height = Int where 1 <= it <= 1500
+
+test "the fields listed are just those that a glider really gets to in still air" (
+  position: Point,
+  height: Height,
+  is_fast: Bool,
+) {
+  var flier = Glider(position, valley.ground(position) + height * metre)
+  if is_fast {
+    flier.steer(:speed_up)
+    flier.steer(:fly_to(origin))
+    _ = flier.fly(valley, Air {})
+  }
+
+  reached = valley.fields.filter(field => try_to_land(flier, field.position) is :landed)
+  expect Set.of(reachable_fields(valley, flier).map(found => found.field.name))
+    == Set.of(reached.map(field => field.name))
+}
