@@ -13,6 +13,9 @@ pub table Pace | speed: Int | sink: Int {
 // The height that this speed is worth, which is its square over twice the pull of gravity.
 pub fn Pace.speed_height(self) -> Int { @speed * @speed * metre * 100 / 1962 }
 
+// At its best glide in still air, a glider loses this many millimetres for each metre.
+pub const glide_slope = Pace.best_glide.sink / Pace.best_glide.speed
+
 // The pilot aims into the wind by enough to stay on the line.
 pub data Course { line: Line, flown: Distance = 0, is_landing: Bool } where flown <= line.length
 
@@ -32,6 +35,21 @@ pub fn Glider.new(position: Point, altitude: Altitude) -> Glider { Glider { posi
 
 // Height and speed together, as the height that they're worth.
 pub fn Glider.energy(self) -> Int { @altitude + @pace.speed_height() }
+
+// The altitude that it would have once it had settled at its best glide.
+pub fn Glider.gliding_altitude(self) -> Altitude { @energy() - Pace.best_glide.speed_height() }
+
+// Whether it's heading in to land at that point, high enough for all the rest of the way.
+pub spec fn Glider.is_on_final_glide(self, land: Land, to: Point) -> Bool {
+  course = @course else return false
+  start = @altitude + @pace.speed_height() - Pace.best_glide.speed_height()
+  course.is_landing
+    and course.line.to == to
+    and not @is_hurrying
+    and every metres in course.flown..=course.line.length {
+      start - glide_slope * (metres - course.flown) > land.ground(course.line.at(metres))
+    }
+}
 
 pub fn Glider.steer(edit self, order: Order) {
   claim @energy() == old @energy() and @position == old @position
@@ -54,6 +72,12 @@ pub fn Glider.fly(edit self, land: Land, here: Air) -> Progress {
   claim @energy() <= old @energy() + here.lift * tick_seconds
   claim if here.lift == 0 and result is :flying { @energy() < old @energy() }
   claim (result is :hit_ground) == (@altitude <= land.ground(@position))
+  claim every to: Point {
+    if here == Air {} and (old self).is_on_final_glide(land, to) {
+      (result is :flying and @is_on_final_glide(land, to))
+        or (result is :landed and @position == to)
+    }
+  }
 
   course = @course else return @circle(land, here)
   @glide(land, here, course)
@@ -94,6 +118,7 @@ fn Glider.climb_per_tick(self, here: Air) -> Int { (here.lift - @pace.sink) * ti
 // Returns how many metres of the line a glider covers in a tick.
 fn ground_covered(pace: Pace, wind: Wind, line: Line) -> Int {
   claim result > 0
+  claim if wind == Wind {} { result == pace.speed * tick_seconds }
 
   through_air = pace.speed * tick_seconds
   if line.length == 0 { return through_air }

@@ -1,11 +1,8 @@
 // Which fields a glider can get to in still air.
-import ./air { Altitude }
+import ./air { Air, Altitude }
 import ./geometry { Distance, Line, Point }
-import ./glider { Glider, Pace }
-import ./land { Field, Land }
-
-// At its best glide, a glider loses this many millimetres for each metre.
-const glide_slope = Pace.best_glide.sink / Pace.best_glide.speed
+import ./glider { Glider, glide_slope }
+import ./land { Field, Land, metre }
 
 const leg_length = 400
 
@@ -19,12 +16,11 @@ fn clearance(land: Land, line: Line, start: Altitude, metres: Int) -> Int {
   start - glide_slope * metres - land.ground(line.at(metres))
 }
 
-// The altitude that a glider has once it has settled at its best glide.
-fn start_of_glide(glider: Glider) -> Altitude { glider.energy() - Pace.best_glide.speed_height() }
-
+// The rule: a glide of twenty to one is above the ground at every metre of the way.
 pub spec fn glide_clears(land: Land, glider: Glider, to: Point) -> Bool {
   line = Line(glider.position, to)
-  every metres in 0..=line.length { clearance(land, line, start_of_glide(glider), metres) > 0 }
+  start = glider.gliding_altitude()
+  every metres in 0..=line.length { start - metres * (metre / 20) > land.ground(line.at(metres)) }
 }
 
 // Nearest first.
@@ -50,12 +46,26 @@ pub fn height_to_spare(land: Land, glider: Glider, to: Point) -> Int? {
   claim (result is not none) == glide_clears(land, glider, to)
 
   line = Line(glider.position, to)
-  start = start_of_glide(glider)
+  start = glider.gliding_altitude()
 
   // Most fields are plainly too far.
   if clearance(land, line, start, line.length) <= 0 { return none }
   least = least_clearance(land, line, start)
   if least > 0 { least } else { none }
+}
+
+// The list is only a prediction. This flies the glide as a pilot would, to prove it a true one.
+pub fn lands_in_still_air(land: Land, start: Glider, to: Point) -> Bool {
+  claim if glide_clears(land, start, to) { result }
+
+  var glider = copy start
+  glider.steer(:land_at(to))
+  loop {
+    invariant if glide_clears(land, start, to) { glider.is_on_final_glide(land, to) }
+
+    progress = glider.fly(land, Air {})
+    if progress is not :flying { return progress is :landed and glider.position == to }
+  }
 }
 
 // Goes a leg at a time, and only looks at each metre where the ground nearby is high enough to

@@ -1,6 +1,4 @@
-import ./air { Air }
-import ./glider { Progress }
-import ./land { metre }
+import ./glider { Pace }
 import ./valley { valley }
 
 const origin = Point { east: 2000, north: 12_000 }
@@ -18,14 +16,6 @@ fn with_ridge(height: Int) -> Land {
 
 fn listed(over: Land, flier: Glider) -> List<(Text, Int)> {
   reachable_fields(over, flier).map(found => (found.field.name, found.spare))
-}
-
-fn try_to_land(take flier: Glider, at: Point) -> Progress {
-  flier.steer(:land_at(at))
-  loop {
-    progress = flier.fly(valley, Air {})
-    if progress is not :flying { return progress }
-  }
 }
 
 test "a field is listed from the first millimetre that reaches it, nearest first" {
@@ -61,7 +51,7 @@ test "the fields listed are just those that a glider really gets to in still air
     _ = flier.fly(valley, Air {})
   }
 
-  reached = valley.fields.filter(field => try_to_land(flier, field.position) is :landed)
+  reached = valley.fields.filter(field => lands_in_still_air(valley, flier, field.position))
   expect Set.of(reachable_fields(valley, flier).map(found => found.field.name))
     == Set.of(reached.map(field => field.name))
 }
