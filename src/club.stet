@@ -3,6 +3,7 @@
 import shared_state { SharedState, Table, Tx, Visitor }
 import tasks
 import ./command { Command }
+import ./geometry { Point }
 import ./outbox { Outbox }
 import ./pilot { Pilot }
 import ./sky { Sky }
@@ -37,7 +38,14 @@ pub fn Club.obey(edit self, edit tx: Tx, name: Str, request: Command) {
 
 // Moves the sky and every glider on by one tick.
 pub fn Club.advance(edit self, edit tx: Tx) {
-  @sky.advance()
+  var circling = List<Point>()
+  @pilots.each((_, pilot) => {
+    if pilot.flight?.glider is some(glider) and glider.pace is :circling {
+      circling.push(glider.position)
+    }
+  })
+
+  @sky.advance(valley, circling)
   for name in @pilots.keys_where((_, pilot) => pilot.flight is not none) {
     @pilots.at_to_edit(name).advance(@sky)
     tx.wake_all(output_signal(name))
