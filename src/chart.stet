@@ -41,6 +41,12 @@ pub fn Chart.mark(edit self, point: Point, symbol: Symbol) {
   @cells[row * columns + column] = symbol
 }
 
+pub fn Chart.shade(edit self, symbol: Symbol, covers: fn(Point) -> Bool) {
+  for cell in 0..columns * rows {
+    if covers(centre_of(cell)) { @cells[cell] = symbol }
+  }
+}
+
 pub fn Chart.mark_places(edit self, land: Land) {
   for field in land.fields { @mark(field.position, field.name[0]) }
   for landmark in land.landmarks { @mark(landmark.position, landmark.name[0].upper_ascii()) }

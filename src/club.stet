@@ -3,9 +3,9 @@
 import shared_state { SharedState, Table, Tx, Visitor }
 import tasks
 import ./command { Command }
-import ./geometry { Point }
 import ./outbox { Outbox }
 import ./pilot { Pilot }
+import ./sighting { Sighting }
 import ./sky { Sky }
 import ./valley { valley }
 
@@ -24,7 +24,7 @@ pub fn new(seed: u64) -> SharedState<Club> {
 // Returns false if the name is taken.
 pub fn Club.join(edit self, edit tx: Tx, name: Str) -> Bool {
   if @pilots.has(name) { return false }
-  @pilots.put(name, Pilot())
+  @pilots.put(name, Pilot(name))
   @tell(edit tx, name, "Welcome, {name}. Pilots here: {@pilots.size()}.")
   true
 }
@@ -32,24 +32,35 @@ pub fn Club.join(edit self, edit tx: Tx, name: Str) -> Bool {
 pub fn Club.leave(edit self, name: Str) { @pilots.remove(name) }
 
 pub fn Club.obey(edit self, edit tx: Tx, name: Str, request: Command) {
-  @pilots.at_to_edit(name).obey(request)
+  traffic = @traffic()
+  @pilots.at_to_edit(name).obey(request, @sky.weather, traffic)
   tx.wake_all(output_signal(name))
 }
 
 // Moves the sky and every glider on by one tick.
 pub fn Club.advance(edit self, edit tx: Tx) {
-  var circling = List<Point>()
-  @pilots.each((_, pilot) => {
-    if pilot.flight?.glider is some(glider) and glider.pace is :circling {
-      circling.push(glider.position)
-    }
-  })
-
+  flying = @pilots.keys_where((_, pilot) => pilot.flight is not none)
+  circling = @gliders().filter(seen => seen.is_circling).map(seen => seen.position)
   @sky.advance(valley, circling)
-  for name in @pilots.keys_where((_, pilot) => pilot.flight is not none) {
-    @pilots.at_to_edit(name).advance(@sky)
+  for name in flying { @pilots.at_to_edit(name).advance(@sky.weather) }
+
+  // Everyone moves before anyone looks, so that they all see the same moment.
+  traffic = @traffic()
+  for name in flying {
+    @pilots.at_to_edit(name).brief(@sky.weather, traffic)
     tx.wake_all(output_signal(name))
   }
+}
+
+fn Club.traffic(self) -> List<Sighting> { sighting.flocks(@sky.storks) + @gliders() }
+
+// These are sorted, so that a seed's flights don't depend on the table's order.
+fn Club.gliders(self) -> List<Sighting> {
+  @pilots.keys()
+    .sorted()
+    .filter_map(
+      name => @pilots.at(name).flight.map(flight => sighting.of_glider(name, flight.glider))
+    )
 }
 
 fn Club.tell(edit self, edit tx: Tx, name: Str, lines: Str) {

@@ -13,7 +13,7 @@ pub type InFlight =
   | land_at(field: Text)
   | fields
 
-pub type Command = launch | in_flight(InFlight) | every(ReadingInterval) | map | help | quit
+pub type Command = launch | in_flight(InFlight) | every(ReadingInterval) | look | map | help | quit
 
 pub const help = """
   launch          take a tow from the home field
@@ -24,7 +24,8 @@ pub const help = """
   fast, slow      glide at 130 km/h (13 to 1), or at 86 km/h (20 to 1)
   land ash        glide to a field and land there
   fields (f)      every field that a still-air glide would reach
-  map (m)         the valley and its places
+  look (l)        the sun, the wind, and every stork and glider in sight
+  map (m)         the valley, its places and the clouds' shadows
   every 5         get a climb reading every 5 ticks (1 to 60)
   help, quit
   """
@@ -37,6 +38,7 @@ pub fn parse(line: [u8]) -> Command? {
   match text.words().list() {
     ["launch"] => :launch
     ["every", ticks] => :every(try ReadingInterval.of(try ticks.parse_digits(10)))
+    ["look" | "l"] => :look
     ["map" | "m"] => :map
     ["help" | "?"] => :help
     ["quit"] => :quit

@@ -74,12 +74,12 @@ test "a mistyped command is forgiven, and a blank line is ignored" with scenario
   })
 }
 
-test "the map shows every field and landmark" with scenarios {
+test "the map shows the places, shadows, storks, and the pilot at home" with scenarios {
   with_server(() => {
     join("ann")
     reply = send("ann", "map\n")
     picture = reply.lines()[1..25].map(row => row[1..49]).join("")
-    for letter in "abcdefghijklmnopqrstuvwyzACW".bytes { expect picture.has(letter) }
+    for symbol in "abcdefg@ijklmnopqrstuvwyzACW~%".bytes { expect picture.has(symbol) }
     expect reply.contains("Landmarks: abbey castle windmill\nFields:    ash barley")
   })
 }
@@ -131,5 +131,25 @@ test "a pilot is told which fields are in reach, and fewer as the height runs ou
     expect briefings[0] == "Fields in reach: home 131 m, gorse 3.0 km, larch 3.4 km and 15 more."
     expect briefings.last()
       == "Fields in reach: gorse 2.9 km, larch 4.0 km, home 4.1 km and 11 more."
+  })
+}
+
+test "pilots see storks and one another, until one of them leaves" with scenarios {
+  with_server(() => {
+    join("ann")
+    join("bob")
+    _ = send("bob", "launch\n")
+    from_the_ground = send("ann", "look\n")
+    expect from_the_ground.contains("  bob's glider circling, right here, 700 m above you\n")
+    expect from_the_ground.contains(" storks circling, ")
+
+    briefing = send_until("ann", "launch\nfly n\n", "Fields in reach")
+    expect briefing.contains("  bob's glider circling, ")
+    expect not briefing.contains("ann's")
+    expect send_until("bob", "look\n", "The wind is").contains("  ann's glider gliding, ")
+
+    close("bob")
+    wait(1s)
+    expect not send_until("ann", "look\n", "The wind is").contains("bob's")
   })
 }

@@ -5,20 +5,24 @@ import ./glider { Order }
 import ./outbox { Outbox }
 import ./reach { reachable_fields }
 import ./report
-import ./sky { Sky }
+import ./sighting { Sighting }
 import ./valley { home, valley }
+import ./view { View }
+import ./weather { Weather }
 
 const briefing_interval = 15  // In ticks.
+const sightings_in_briefing = 4
 
 pub type Pilot {
+  name: Text,
   pub outbox: Outbox = Outbox(),
   pub readonly flight: Flight? = none,
   reading_interval: ReadingInterval = 2,
 }
 
-pub fn Pilot.new() -> Pilot { Pilot {} }
+pub fn Pilot.new(name: Str) -> Pilot { Pilot { name } }
 
-pub fn Pilot.obey(edit self, request: Command) {
+pub fn Pilot.obey(edit self, request: Command, weather: Weather, traffic: [Sighting]) {
   // No command gives a glider energy, and that includes launching again.
   claim if old @flight is some(before) {
     @flight is some(after) and after.glider.energy() == before.glider.energy()
@@ -33,12 +37,22 @@ pub fn Pilot.obey(edit self, request: Command) {
       @reading_interval = interval
       "A reading every {interval.with_noun("tick", "ticks")}."
     }
-    :map => report.map(valley, @flight)
+    :look => @view(traffic).describe(weather)
+    :map => @view(traffic).map(valley, weather)
     :help => command.help
     :quit => return @outbox.close()
   }
 
   @outbox.add(reply)
+}
+
+fn Pilot.view(self, traffic: [Sighting]) -> View {
+  position = @flight?.glider.position else home.position
+  View {
+    position,
+    altitude: @flight?.glider.altitude else valley.ground(position),
+    sightings: sighting.seen_by(@name, position, traffic),
+  }
 }
 
 fn Pilot.launch(edit self) -> Text {
@@ -68,23 +82,28 @@ fn carry_out(edit flight: Flight, action: InFlight) -> Text {
   report.order(valley, flight.glider, order)
 }
 
-pub fn Pilot.advance(edit self, sky: Sky) {
+pub fn Pilot.advance(edit self, weather: Weather) {
   edit flight = @flight else return
-  for event in flight.advance(valley, sky.weather) {
+  for event in flight.advance(valley, weather) {
     @outbox.add(report.event(valley, flight, event))
     if event is :ended(_) {
       @flight = none
       return
     }
   }
+}
 
+// Tells a pilot in the air whatever is due at this tick.
+pub fn Pilot.brief(edit self, weather: Weather, traffic: [Sighting]) {
+  flight = @flight else return
   if flight.ticks % @reading_interval == 0 {
-    here = sky.weather.air_at(flight.glider.position, flight.glider.altitude)
+    here = weather.air_at(flight.glider.position, flight.glider.altitude)
     @outbox.add(report.reading(valley, flight, here))
   }
 
   // The first briefing comes just after the launch.
   if flight.ticks % briefing_interval == 1 {
+    @outbox.add(@view(traffic).list_sightings(sightings_in_briefing))
     @outbox.add(report.nearest_fields(reachable_fields(valley, flight.glider)))
   }
 }

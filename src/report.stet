@@ -1,6 +1,5 @@
-// Puts what a pilot can know into words.
+// Puts a flight's instruments and events into words.
 import ./air { Air }
-import ./chart { Chart }
 import ./flight { Event, Flight }
 import ./geometry { nearest_compass }
 import ./glider { Glider, Order }
@@ -84,18 +83,4 @@ pub fn event(land: Land, flight: Flight, happened: Event) -> Text {
       }
     }
   }
-}
-
-pub fn map(land: Land, flight: Flight?) -> Text {
-  var picture = Chart(land)
-  picture.mark_places(land)
-  if flight?.glider is some(glider) { picture.mark(glider.position, '@') }
-  "{picture.render(["@   you"])}\n{place_names(land)}"
-}
-
-fn place_names(land: Land) -> Text {
-  landmarks = land.landmarks.map(landmark => landmark.name).join(" ")
-  names = land.fields.map(field => field.name)
-  fields = names.chunks(10).map(row => row.join(" ")).join("\n           ")
-  "Landmarks: {landmarks}\nFields:    {fields}"
 }
