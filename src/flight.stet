@@ -3,6 +3,7 @@ import ./air { tick_seconds }
 import ./geometry { Point }
 import ./glider { Glider, Order }
 import ./land { Land, metre }
+import ./track { Fix, Track }
 import ./weather { Weather }
 
 const tow_height = 700 * metre
@@ -15,12 +16,14 @@ pub type Event = rounded(landmark: Text) | arrived | ended(Landing)
 
 pub type Flight {
   pub readonly glider: Glider,
+  pub readonly track: Track,
   pub readonly ticks: Size = 0,
   pub readonly rounded: List<Text> = [],  // The landmarks' names, in the order they were reached.
 }
 
 pub fn Flight.new(land: Land, airfield: Point) -> Flight {
-  Flight { glider: Glider(airfield, land.ground(airfield) + tow_height) }
+  altitude = land.ground(airfield) + tow_height
+  Flight { glider: Glider(airfield, altitude), track: Track(Fix { position: airfield, altitude }) }
 }
 
 pub fn Flight.time(self) -> Duration { Duration.from_seconds(@ticks * tick_seconds) }
@@ -36,7 +39,9 @@ pub fn Flight.advance(edit self, land: Land, weather: Weather) -> List<Event> {
   claim @glider.energy() - old @glider.energy()
     <= weather.air_at(old @glider.position, old @glider.altitude).lift * tick_seconds
 
+  energy_before = @glider.energy()
   progress = @glider.fly(land, weather.air_at(@glider.position, @glider.altitude))
+  @track.record(@glider.position, @glider.altitude, @glider.energy() - energy_before)
   @ticks += 1
 
   var events = List<Event>()

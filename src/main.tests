@@ -153,3 +153,16 @@ test "pilots see storks and one another, until one of them leaves" with scenario
     expect not send_until("ann", "look\n", "The wind is").contains("bob's")
   })
 }
+
+test "a flight is followed by its trace, even if the pilot quits in the air" with scenarios {
+  with_server(() => {
+    join("ann")
+    log = send_until("ann", "launch\nland kiln\n", "Landmarks rounded: none.\n")
+    after_landing = log.cut_text("You land at kiln.\n").1 else panic("no landing")
+    expect after_landing.contains("X   the end")
+    expect after_landing.contains("You flew 3.6 km in 02:45, climbed 57 m and reached 850 m.\n")
+
+    farewell = send_until("ann", "launch\nquit\n", "Goodbye.\n")
+    expect farewell.contains("You flew 0 m in 00:00, climbed 0 m and reached 850 m.\n")
+  })
+}

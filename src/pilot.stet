@@ -40,7 +40,10 @@ pub fn Pilot.obey(edit self, request: Command, weather: Weather, traffic: [Sight
     :look => @view(traffic).describe(weather)
     :map => @view(traffic).map(valley, weather)
     :help => command.help
-    :quit => return @outbox.close()
+    :quit => {
+      if @flight is some(flight) { @outbox.add(report.flight_trace(valley, flight)) }
+      return @outbox.close()
+    }
   }
 
   @outbox.add(reply)
@@ -87,6 +90,7 @@ pub fn Pilot.advance(edit self, weather: Weather) {
   for event in flight.advance(valley, weather) {
     @outbox.add(report.event(valley, flight, event))
     if event is :ended(_) {
+      @outbox.add(report.flight_trace(valley, flight))
       @flight = none
       return
     }

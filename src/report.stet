@@ -84,3 +84,14 @@ pub fn event(land: Land, flight: Flight, happened: Event) -> Text {
     }
   }
 }
+
+pub fn flight_trace(land: Land, flight: Flight) -> Text {
+  track = flight.track
+  rounded = if flight.rounded.is_empty() { "none" } else { flight.rounded.join(", ") }
+  [
+    track.from_above(land),
+    track.from_the_side(land),
+    "You flew {units.distance(track.distance)} in {units.clock(flight.time())}, climbed {units.height(track.climbed)} and reached {units.height(track.highest)}.",
+    "Landmarks rounded: {rounded}.",
+  ].join("\n")
+}
