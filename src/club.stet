@@ -11,6 +11,13 @@ import ./valley { valley }
 
 const output_added = tasks.Notify.new()
 
+const introduction = """
+  Round the abbey, the castle and the windmill, and land at home, with no engine.
+  Rising air is invisible. Look for storks or gliders circling, and circle where
+  your climb reading turns positive. The columns lean with the wind, so aim upwind
+  of anyone who's above you. Type launch to begin, or help for the commands.
+  """
+
 pub shared port SharedClub = SharedState<Club>
 
 pub type Club { sky: Sky, pilots: Table<Text, Pilot> = Table() }
@@ -25,7 +32,7 @@ pub fn new(seed: u64) -> SharedState<Club> {
 pub fn Club.join(edit self, edit tx: Tx, name: Str) -> Bool {
   if @pilots.has(name) { return false }
   @pilots.put(name, Pilot(name))
-  @tell(edit tx, name, "Welcome, {name}. Pilots here: {@pilots.size()}.")
+  @tell(edit tx, name, "Welcome, {name}. Pilots here: {@pilots.size()}.\n{introduction}")
   true
 }
 
@@ -42,7 +49,9 @@ pub fn Club.advance(edit self, edit tx: Tx) {
   flying = @pilots.keys_where((_, pilot) => pilot.flight is not none)
   circling = @gliders().filter(seen => seen.is_circling).map(seen => seen.position)
   @sky.advance(valley, circling)
-  for name in flying { @pilots.at_to_edit(name).advance(@sky.weather) }
+  for name in flying {
+    for news in @pilots.at_to_edit(name).advance(@sky.weather) { @tell_others(edit tx, name, news) }
+  }
 
   // Everyone moves before anyone looks, so that they all see the same moment.
   traffic = @traffic()
@@ -61,6 +70,12 @@ fn Club.gliders(self) -> List<Sighting> {
     .filter_map(
       name => @pilots.at(name).flight.map(flight => sighting.of_glider(name, flight.glider))
     )
+}
+
+fn Club.tell_others(edit self, edit tx: Tx, source: Str, line: Str) {
+  for name in @pilots.keys() {
+    if name != source { @tell(edit tx, name, line) }
+  }
 }
 
 fn Club.tell(edit self, edit tx: Tx, name: Str, lines: Str) {

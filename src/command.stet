@@ -12,6 +12,7 @@ pub type InFlight =
   | slow
   | land_at(field: Text)
   | fields
+  | tour
 
 pub type Command = launch | in_flight(InFlight) | every(ReadingInterval) | look | map | help | quit
 
@@ -24,6 +25,7 @@ pub const help = """
   fast, slow      glide at 130 km/h (13 to 1), or at 86 km/h (20 to 1)
   land ash        glide to a field and land there
   fields (f)      every field that a still-air glide would reach
+  tour (t)        the way to each landmark that you have yet to round
   look (l)        the sun, the wind, and every stork and glider in sight
   map (m)         the valley, its places and the clouds' shadows
   every 5         get a climb reading every 5 ticks (1 to 60)
@@ -58,6 +60,7 @@ fn parse_in_flight(words: [Str]) -> InFlight? {
     ["slow"] => :slow
     ["land", field] => :land_at(field)
     ["fields" | "f"] => :fields
+    ["tour" | "t"] => :tour
     else => none
   }
 }

@@ -1,8 +1,7 @@
 // One flight, from the end of the tow to the ground, and how much of the tour it has made.
 import ./air { tick_seconds }
-import ./geometry { Point }
 import ./glider { Glider, Order }
-import ./land { Land, metre }
+import ./land { Field, Land, Landmark, metre }
 import ./track { Fix, Track }
 import ./weather { Weather }
 
@@ -10,20 +9,25 @@ const tow_height = 700 * metre
 const landmark_radius = 500
 
 // `field` is none in open country.
-pub data Landing { field: Text? }
+pub data Landing { field: Text?, completes_tour: Bool = false }
 
 pub type Event = rounded(landmark: Text) | arrived | ended(Landing)
 
 pub type Flight {
   pub readonly glider: Glider,
+  airfield: Field,
   pub readonly track: Track,
   pub readonly ticks: Size = 0,
   pub readonly rounded: List<Text> = [],  // The landmarks' names, in the order they were reached.
 }
 
-pub fn Flight.new(land: Land, airfield: Point) -> Flight {
-  altitude = land.ground(airfield) + tow_height
-  Flight { glider: Glider(airfield, altitude), track: Track(Fix { position: airfield, altitude }) }
+pub fn Flight.new(land: Land, airfield: Field) -> Flight {
+  altitude = land.ground(airfield.position) + tow_height
+  Flight {
+    glider: Glider(airfield.position, altitude),
+    airfield,
+    track: Track(Fix { position: airfield.position, altitude }),
+  }
 }
 
 pub fn Flight.time(self) -> Duration { Duration.from_seconds(@ticks * tick_seconds) }
@@ -45,9 +49,8 @@ pub fn Flight.advance(edit self, land: Land, weather: Weather) -> List<Event> {
   @ticks += 1
 
   var events = List<Event>()
-  for landmark in land.landmarks {
-    is_near = landmark.position.is_within(landmark_radius, @glider.position)
-    if is_near and not @rounded.has(landmark.name) {
+  for landmark in @landmarks_left(land) {
+    if landmark.position.is_within(landmark_radius, @glider.position) {
       @rounded.push(landmark.name)
       events.push(:rounded(landmark.name))
     }
@@ -56,10 +59,18 @@ pub fn Flight.advance(edit self, land: Land, weather: Weather) -> List<Event> {
   match progress {
     :flying => {}
     :arrived => events.push(:arrived)
-    :landed | :hit_ground => {
-      events.push(:ended(Landing { field: land.field_at(@glider.position)?.name }))
-    }
+    :landed | :hit_ground => events.push(:ended(@landing(land)))
   }
 
   events
+}
+
+pub fn Flight.landmarks_left(self, land: Land) -> List<Landmark> {
+  land.landmarks.filter(landmark => not @rounded.has(landmark.name))
+}
+
+// A tour rounds every landmark, in any order, and ends where it began.
+fn Flight.landing(self, land: Land) -> Landing {
+  field = land.field_at(@glider.position)?.name
+  Landing { field, completes_tour: field == @airfield.name and @landmarks_left(land).is_empty() }
 }

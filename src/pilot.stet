@@ -60,9 +60,9 @@ fn Pilot.view(self, traffic: [Sighting]) -> View {
 
 fn Pilot.launch(edit self) -> Text {
   if @flight is not none { return "You're already flying." }
-  flight = Flight(valley, home.position)
+  flight = Flight(valley, home)
   @flight = flight
-  report.launch(flight)
+  report.launch(valley, flight)
 }
 
 fn carry_out(edit flight: Flight, action: InFlight) -> Text {
@@ -73,6 +73,7 @@ fn carry_out(edit flight: Flight, action: InFlight) -> Text {
     :fly_to(place) =>
       :fly_to(valley.place_named(place) else return "There's no such place. See the map.")
     :fields => return report.fields(flight.glider, reachable_fields(valley, flight.glider))
+    :tour => return report.tour(valley, flight)
     :circle => :circle
     :fast => :speed_up
     :slow => :slow_down
@@ -85,16 +86,18 @@ fn carry_out(edit flight: Flight, action: InFlight) -> Text {
   report.order(valley, flight.glider, order)
 }
 
-pub fn Pilot.advance(edit self, weather: Weather) {
-  edit flight = @flight else return
-  for event in flight.advance(valley, weather) {
-    @outbox.add(report.event(valley, flight, event))
-    if event is :ended(_) {
-      @outbox.add(report.flight_trace(valley, flight))
-      @flight = none
-      return
-    }
+// Flies for one tick, and returns any news for the other pilots.
+pub fn Pilot.advance(edit self, weather: Weather) -> List<Text> {
+  edit flight = @flight else return []
+  events = flight.advance(valley, weather)
+  for event in events { @outbox.add(report.event(valley, flight, event)) }
+  news = events.filter_map(event => report.news(@name, flight, event))
+  if events.any(event => event is :ended(_)) {
+    @outbox.add(report.flight_trace(valley, flight))
+    @flight = none
   }
+
+  news
 }
 
 // Tells a pilot in the air whatever is due at this tick.

@@ -1,6 +1,6 @@
 // Puts a flight's instruments and events into words.
 import ./air { Air }
-import ./flight { Event, Flight }
+import ./flight { Event, Flight, Landing }
 import ./geometry { nearest_compass }
 import ./glider { Glider, Order }
 import ./land { Land }
@@ -49,8 +49,8 @@ pub fn nearest_fields(reachable: [Reachable]) -> Text {
   "Fields in reach: {nearest.join(", ")}{if more > 0 { " and {more} more" } else { "" }}."
 }
 
-pub fn launch(flight: Flight) -> Text {
-  "The tow lets you go at {units.height(flight.glider.altitude)}, circling over home."
+pub fn launch(land: Land, flight: Flight) -> Text {
+  "The tow lets you go at {units.height(flight.glider.altitude)}, circling over home.\n{tour(land, flight)}"
 }
 
 pub fn order(land: Land, glider: Glider, given: Order) -> Text {
@@ -71,17 +71,35 @@ pub fn order(land: Land, glider: Glider, given: Order) -> Text {
   }
 }
 
+pub fn tour(land: Land, flight: Flight) -> Text {
+  position = flight.glider.position
+  rows = flight.landmarks_left(land)
+    .map(landmark => "\n  {landmark.name}, {units.way(position, landmark.position)}")
+  if rows.is_empty() {
+    "Land at home to finish the tour."
+  } else {
+    "Still to round:{rows.join("")}"
+  }
+}
+
 pub fn event(land: Land, flight: Flight, happened: Event) -> Text {
   match happened {
-    :rounded(name) => "You round the {name}! That's {flight.rounded.size} of {land.landmarks.size}."
+    :rounded(name) => "You round the {name}! {tour(land, flight)}"
     :arrived => "You're there, and start to circle."
-    :ended(landing) => {
-      if landing.field is some(name) {
-        "You land at {name}."
-      } else {
-        "You come down in open country."
-      }
+    :ended(Landing { completes_tour: true, .. }) => "You land at home, and the tour is complete!"
+    :ended(Landing { field: some(name), .. }) => "You land at {name}."
+    :ended(_) => "You come down in open country."
+  }
+}
+
+// What the other pilots hear of an event.
+pub fn news(pilot: Str, flight: Flight, happened: Event) -> Text? {
+  match happened {
+    :rounded(name) => "Radio: {pilot} has rounded the {name}."
+    :ended(Landing { completes_tour: true, .. }) => {
+      "Radio: {pilot} has completed the tour in {units.clock(flight.time())}!"
     }
+    :arrived | :ended(_) => none
   }
 }
 
