@@ -6,7 +6,7 @@ import ./stork { Stork }
 
 pub const visibility = 5000
 
-const flock_radius = 700
+const flock_radius = 900
 
 pub type Flier = storks(count: Size) | glider(pilot: Text)
 

@@ -5,7 +5,7 @@ import ./land { Land, metre }
 import ./stork { Senses, Stork, eyesight }
 import ./weather { Weather }
 
-const stork_count = 120
+const stork_count = 180
 
 // The day is run for this long before anyone launches, so that the first pilot finds it working.
 const warm_up_ticks = 240

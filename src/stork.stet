@@ -5,7 +5,7 @@ import ./air { Air, Altitude, tick_seconds }
 import ./geometry { Bearing, Offset, Point, offset_toward, world_size }
 import ./land { Elevation, metre }
 
-pub const eyesight = 3000
+pub const eyesight = 4000
 
 // In millimetres a second.
 const useful_lift = 1200

@@ -76,7 +76,7 @@ spec fn Thermal.holds(self, point: Point, altitude: Altitude, wind: Wind) -> Boo
 fn Thermal.lift_at(self, point: Point, altitude: Altitude, wind: Wind) -> Lift {
   claim if result > 0 { @holds(point, altitude, wind) }
 
-  if altitude < @ground or altitude >= cloud_base { return 0 }
+  if @strength == 0 or altitude < @ground or altitude >= cloud_base { return 0 }
   whole = column_radius * column_radius
   inside = max(whole - @squared_distance_to_core(point, altitude, wind), 0)
   @strength * inside / whole * min(cloud_base - altitude, fading_depth) / fading_depth
