@@ -70,7 +70,10 @@ pub fn Glider.steer(edit self, order: Order) {
 pub fn Glider.fly(edit self, land: Land, here: Air) -> Progress {
   // It gains no more than the air rose, and in air that isn't rising it always pays for a tick.
   claim @energy() <= old @energy() + here.lift * tick_seconds
-  claim if here.lift == 0 and result is :flying { @energy() < old @energy() }
+  claim if here.lift == 0 and result is :flying | :arrived {
+    @energy() <= old @energy() - Pace.circling.sink * tick_seconds
+  }
+
   claim (result is :hit_ground) == (@altitude <= land.ground(@position))
   claim every to: Point {
     if here == Air {} and (old self).is_on_final_glide(land, to) {
@@ -104,7 +107,11 @@ fn Glider.glide(edit self, land: Land, here: Air, course: Course) -> Progress {
   }
 
   @course = none
-  if course.is_landing { :landed } else { :arrived }
+  if course.is_landing { return :landed }
+
+  // The rest of the tick is spent over the spot, and isn't free.
+  @altitude += slope * (stride - (flown - course.flown))
+  if @altitude > land.ground(@position) { :arrived } else { :hit_ground }
 }
 
 // Speed is bought with height, and sold for it.

@@ -73,3 +73,10 @@ test "no steering gains energy in air that isn't rising" (orders: List<Order>, w
     least = min(least, joules_per_kg)
   }
 }
+
+test "a glider can't hover by being sent on very short courses" {
+  var glider = heading_east(500 * metre)
+  glider.steer(:fly_to(start.toward(90, each(0, 1, 119))))
+  expect glider.fly(plain, Air {}) == :arrived
+  expect glider.altitude == 494 * metre
+}
