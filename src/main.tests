@@ -166,3 +166,53 @@ test "a flight is followed by its trace, even if the pilot quits in the air" wit
     expect farewell.contains("You flew 0 m in 00:00, climbed 0 m and reached 850 m.\n")
   })
 }
+
+test "an overlong line doesn't end a flight" with scenarios {
+  with_server(() => {
+    join("ann")
+    log = send_until("ann", "launch\n{"x".repeat(5000)}\nland kiln\n", "You land at kiln.")
+    expect log.count("That line is too long.\n") == 1
+  })
+}
+
+test "pilots who steer at once each steer only their own glider" with scenarios {
+  with_server(() => {
+    names = ["ann", "bob", "cat"]
+    fields = ["kiln", "gorse", "home"]
+    for name in names { join(name) }
+    logs = simulate(only: [], () => tasks.map_index(3, i => {
+      send_until(names[i], "launch\nland {fields[i]}\n", "Landmarks rounded")
+    }))
+
+    for i, log in logs {
+      expect log.lines().filter(line => line.starts_with("You land"))
+        == ["You land at {fields[i]}."]
+    }
+  })
+}
+
+test "a client that stops reading holds nobody up, and loses its seat" with scenarios {
+  with_server(() => {
+    join("ann")
+    join("bob")
+    _ = write_bytes("bob", "launch\n" + "map\n".repeat(500), 0s)
+
+    since = checkpoint()
+    _ = send_until("ann", "launch\nland kiln\n", "You land at kiln.")
+    expect checkpoint().at - since.at < 35_000  // The glide takes 33 ticks.
+    expect send("another", "bob\n").contains("That name is taken.")
+
+    wait(40s)
+    expect send("another", "bob\n").contains("Welcome, bob.")
+  })
+}
+
+test "a pilot is only disconnected after half an hour of silence" with scenarios {
+  scenarios.run(main, settings: ["--listen", "127.0.0.1:8090", "--tick", "1m"], () => {
+    join("ann")
+    wait(29m)
+    expect receive("ann") == ""
+    wait(1m)
+    expect receive("ann") == "You've been silent for too long. Goodbye.\n"
+  })
+}

@@ -39,11 +39,7 @@ pub fn handle_connection(edit connection: listener.Connection) {
     if outbox.is_last { return }
 
     connection.mark_idle()
-    line = connection.read_line_or(
-      max_line_size,
-      club.output_signal(name),
-      () => shared_state.read(SharedClub, state => state.has_output(name)),
-    ) else continue
+    line = read_line_or_output(edit connection, name) else continue
     if line.trim().is_empty() { continue }
 
     // A slip of the fingers mustn't end a flight.
@@ -53,6 +49,19 @@ pub fn handle_connection(edit connection: listener.Connection) {
     }
 
     shared_state.change(SharedClub, (state, tx) => state.obey(edit tx, name, request))
+  }
+}
+
+// Returns none if there's no line to act on yet, because there's something to send first.
+fn read_line_or_output(edit connection: listener.Connection, name: Str) -> List<u8>? {
+  connection.read_line_or(
+    max_line_size,
+    club.output_signal(name),
+    () => shared_state.read(SharedClub, state => state.has_output(name)),
+  ) catch :too_long {
+    connection.skip_line()
+    connection.send("That line is too long.\n")
+    none
   }
 }
 

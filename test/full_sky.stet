@@ -1,0 +1,42 @@
+// Fills the built server with as many pilots as it takes, and flies them all at once, on real
+// sockets. It's run with the program's path in PROGRAM and a free port in PORT.
+import exec
+import net
+import settings
+
+const max_pilots = 500
+
+fn main() {
+  program = Env.get("PROGRAM") else panic("PROGRAM isn't set")
+  port = settings.port("PORT") else panic("PORT isn't set")
+  command =
+    exec.any_program(program, ["--listen", "127.0.0.1:{port}", "--tick", "50ms", "--seed", "1"])
+  :started(server) = exec.start(command, exec.Start { output: :pipe, error: :inherit })
+    else panic("the server didn't start")
+  if Exec.stream(server, :output)?.next() is none { panic("the server didn't start") }
+
+  var pilots = List<net.Conn>()
+  for index in 0..max_pilots {
+    pilot = net.connect("127.0.0.1", port)
+    pilot.add(['p', u8('a' + index / 26), u8('a' + index % 26), '\n'])
+    await_text(pilot, "Pilots here: {index + 1}.")
+    pilots.push(pilot)
+  }
+
+  await_text(net.connect("127.0.0.1", port), "The sky is full.")
+
+  for pilot in pilots {
+    pilot.add("every 1\nlaunch\nlook\nmap\nfields\nland kiln\n".bytes)
+  }
+
+  for pilot in pilots { await_text(pilot, "You land at kiln.") }
+
+  if exec.stop(server, :term, 10s) is not :exited(0) { panic("the server didn't stop cleanly") }
+}
+
+fn await_text(pilot: net.Conn, wanted: Str) {
+  var received = List<u8>()
+  while not received.contains(wanted) {
+    received.extend(pilot.next() else panic("the connection ended too soon"))
+  }
+}
