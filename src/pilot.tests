@@ -1,0 +1,40 @@
+import random
+import ./air { tick_seconds }
+import ./geometry { Bearing, Distance }
+
+type Wait = Int where 0 <= it <= 40
+type Place = Int where 0 <= it < 25
+
+// Generated text seldom names a place, so there are steps that do.
+type Step = typed(Command) | fly(Bearing, Distance) | head_for(Place) | land_at(Place)
+
+fn Step.command(self) -> Command {
+  match self {
+    :typed(request) => request
+    :fly(bearing, distance) => :in_flight(:fly_toward(bearing, distance))
+    :head_for(place) => :in_flight(:fly_to(valley.fields[place].name))
+    :land_at(place) => :in_flight(:land_at(valley.fields[place].name))
+  }
+}
+
+test "whatever a pilot does, the glider stays above ground and gains no more than the air gave" (
+  seed: u8,
+  steps: List<(Step, Wait)>,
+) {
+  var weather = Weather(valley, random.new(seed)), pilot = Pilot("ann")
+  for _ in 0..60 { weather.advance() }
+  for (step, ticks) in steps {
+    pilot.obey(:launch, weather, [])
+    var allowance = pilot.flight?.glider.energy() else panic("it didn't launch")
+    pilot.obey(step.command(), weather, [])
+    for _ in 0..ticks {
+      before = pilot.flight?.glider else break
+      expect before.altitude > valley.ground(before.position)
+      expect before.energy() <= allowance
+      weather.advance()
+      allowance += weather.air_at(before.position, before.altitude).lift * tick_seconds
+      _ = pilot.advance(weather)
+      pilot.brief(weather, [])
+    }
+  }
+}
