@@ -13,9 +13,10 @@ const output_added = tasks.Notify.new()
 
 const introduction = """
   Round the abbey, the castle and the windmill, and land at home, with no engine.
-  Rising air is invisible. Look for storks or gliders circling, and circle where
-  your climb reading turns positive. The columns lean with the wind, so aim upwind
-  of anyone who's above you. Type launch to begin, or help for the commands.
+  Sunlit fields release columns of rising air that you can't see. Look for storks
+  or gliders circling, and circle where your climb reading turns positive. The
+  columns lean with the wind, so aim upwind of anyone who's above you.
+  Type launch to begin, or help for the commands.
   """
 
 pub shared port SharedClub = SharedState<Club>
