@@ -17,3 +17,22 @@
    shadow.
 5. Nobody flies through a hill.
 6. Nobody else can steer my glider or hold up the sky, however slow or rude their client is.
+
+## Other rules
+- Landmarks are rounded in any order, by passing within 500 m. The other pilots hear of each one, and
+  of a completed tour.
+- A glider that meets the ground within 300 m of a field's middle has landed at that field. Anywhere
+  else, it comes down in open country. Either way, the pilot can launch again at once.
+- `land` flies at the best glide, and ends the flight as soon as the glider is over the field,
+  however high. It's allowed for a field that's out of reach, with a warning.
+- Nobody can leave the map. A course ends at its edge, and whatever drifts there slides along it.
+- It's always daytime. Lift ends at 1600 m, air never sinks, and nothing collides in the air.
+- A shadow kills a column when it falls on the column's field.
+- Pilots see 5 km and storks 4 km, and hills hide nothing. Heights are seen to the nearest 50 m.
+- Every 15 ticks, a pilot in the air is sent the first four sightings, circlers first, and the three
+  nearest fields in reach.
+- A name is 1 to 16 letters, in either case, and is held only while its pilot is connected. Anything
+  else in place of a name closes the connection. After that, a bad line is only refused.
+- A flight ends with its connection. `quit` sends its trace first.
+- The sky holds 500 connections. One is closed after a minute without a name, 30 minutes without
+  input, a minute without reading, or once it's 128 KB behind.
