@@ -114,6 +114,7 @@ pub proof fn line_is_ordered(line: Line, first: Int, middle: Int, last: Int) {
   require 0 <= first <= middle <= last <= line.length
   claim line.at(middle).is_between(line.at(first), line.at(last))
 
+  // Each coordinate moves one way, from first to middle and from middle to last.
   if line.length > 0 {
     blend_is_ordered(line.from.east, line.to.east, first, middle, line.length)
     blend_is_ordered(line.from.east, line.to.east, middle, last, line.length)

@@ -76,16 +76,7 @@ pub fn Land.ground_ceiling(self, a: Point, b: Point) -> Elevation {
   north = max(a.north, b.north) / post_spacing + 1
   var highest: Elevation = 0
   for row in south..north + 1 {
-    invariant every done in south..row {
-      every column in west..=east { @post(column, done) <= highest }
-    }
-
-    spec before = highest
-    for column in west..east + 1 {
-      invariant before <= highest and every done in west..column { @post(done, row) <= highest }
-
-      highest = max(highest, @post(column, row))
-    }
+    for column in west..east + 1 { highest = max(highest, @post(column, row)) }
   }
 
   prove every point: Point {
@@ -93,7 +84,6 @@ pub fn Land.ground_ceiling(self, a: Point, b: Point) -> Elevation {
   } by {
     spec column = point.east / post_spacing
     spec row = point.north / post_spacing
-    prove west <= column < east and south <= row < north
     prove every corner in row..=row + 1 {
       @post(column, corner) <= highest and @post(column + 1, corner) <= highest
     }

@@ -77,13 +77,11 @@ fn least_clearance(land: Land, line: Line, start: Altitude) -> Int {
   var least = clearance(land, line, start, line.length), first = 0
   while first < line.length {
     invariant 0 <= first <= line.length and least <= clearance(land, line, start, line.length)
-    invariant every done in 0..first { least <= clearance(land, line, start, done) }
     invariant any lowest in 0..=line.length { least == clearance(land, line, start, lowest) }
 
     last = min(first + leg_length, line.length)
     if clearance_floor(land, line, start, first, last) < least {
       for metres in first..last {
-        invariant least <= clearance(land, line, start, line.length)
         invariant every done in 0..metres { least <= clearance(land, line, start, done) }
         invariant any lowest in 0..=line.length { least == clearance(land, line, start, lowest) }
 
