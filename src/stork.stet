@@ -50,6 +50,14 @@ pub fn Stork.is_circling(self) -> Bool { @plan is :circling(_) }
 
 // Returns the stork as it is a tick later.
 pub fn Stork.after(self, senses: Senses) -> Stork {
+  // A stork only starts to circle where it feels lift, or where it saw someone else circle.
+  claim if result.is_circling() and not @is_circling() {
+    senses.air.lift >= useful_lift
+      or (@plan is :joining(spot) and @position.is_within(stride, spot))
+  }
+
+  claim if result.plan is :joining(spot) { @plan == :joining(spot) or senses.circlers.has(spot) }
+
   var next = copy self
   next.plan = @next_plan(senses)
   if @is_circling() and not next.is_circling() { next.shunned = @position }
@@ -58,14 +66,6 @@ pub fn Stork.after(self, senses: Senses) -> Stork {
 }
 
 fn Stork.next_plan(self, senses: Senses) -> Plan {
-  // A stork only starts to circle where it feels lift, or where it saw someone else circle.
-  claim if result is :circling(_) and not @is_circling() {
-    senses.air.lift >= useful_lift
-      or (@plan is :joining(spot) and @position.is_within(stride, spot))
-  }
-
-  claim if result is :joining(spot) { @plan == :joining(spot) or senses.circlers.has(spot) }
-
   feels_lift = senses.air.lift >= useful_lift
   match @plan {
     :circling(_) if feels_lift => :circling(full_patience)
