@@ -1,5 +1,6 @@
 // One flight, from the end of the tow to the ground, and how much of the tour it has made.
 import ./air { tick_seconds }
+import ./geometry { Line }
 import ./glider { Glider, Order }
 import ./land { Field, Land, Landmark, metre }
 import ./track { Fix, Track }
@@ -43,19 +44,24 @@ pub fn Flight.advance(edit self, land: Land, weather: Weather) -> List<Event> {
   claim @glider.energy() - old @glider.energy()
     <= weather.air_at(old @glider.position, old @glider.altitude).lift * tick_seconds
 
+  // A landmark is rounded just when some metre of the tick's way is within 500 m of it.
+  claim every name: Text {
+    way = Line(old @glider.position, @glider.position)
+    @rounded.has(name)
+      == ((old @rounded).has(name) or any landmark in land.landmarks {
+        landmark.name == name and way.passes_within(500, landmark.position)
+      })
+  }
+
+  start = @glider.position
   energy_before = @glider.energy()
   progress = @glider.fly(land, weather.air_at(@glider.position, @glider.altitude))
   @track.record(@glider.position, @glider.altitude, @glider.energy() - energy_before)
   @ticks += 1
 
-  var events = List<Event>()
-  for landmark in @landmarks_left(land) {
-    if landmark.position.is_within(landmark_radius, @glider.position) {
-      @rounded.push(landmark.name)
-      events.push(:rounded(landmark.name))
-    }
-  }
-
+  passed = @landmarks_passed(land, Line(start, @glider.position))
+  @rounded += passed
+  var events: List<Event> = passed.map(name => :rounded(name))
   match progress {
     :flying => {}
     :arrived => events.push(:arrived)
@@ -69,8 +75,19 @@ pub fn Flight.landmarks_left(self, land: Land) -> List<Landmark> {
   land.landmarks.filter(landmark => not @rounded.has(landmark.name))
 }
 
+// The whole way counts, since a glider can be in and out of a landmark's circle within a tick.
+fn Flight.landmarks_passed(self, land: Land, way: Line) -> List<Text> {
+  @landmarks_left(land)
+    .filter(landmark => way.passes_within(landmark_radius, landmark.position))
+    .map(landmark => landmark.name)
+}
+
 // A tour rounds every landmark, in any order, and ends where it began.
 fn Flight.landing(self, land: Land) -> Landing {
+  claim result.completes_tour
+    == (result.field == @airfield.name
+      and every landmark in land.landmarks { @rounded.has(landmark.name) })
+
   field = land.field_at(@glider.position)?.name
   Landing { field, completes_tour: field == @airfield.name and @landmarks_left(land).is_empty() }
 }

@@ -49,3 +49,34 @@ test "a glider that's left alone comes down in open country" {
   expect flight.carry_out(:circle) == [:ended(Landing { field: none })]
   expect flight.time() == 13m
 }
+
+// This far to one side, the tower is within 500 m for just one metre of the way.
+test "a landmark is rounded between two ticks, wherever they fall" {
+  (aside, is_rounded) = each((500, true), (501, false))
+  abeam = tower.position.toward(90, aside)
+  start = Field { ..airfield, position: abeam.toward(180, each(1000..1180)) }
+  var flight = Flight(plain, start)
+  flight.steer(each(Order.speed_up, Order.slow_down))
+  events = flight.carry_out(:fly_to(abeam.toward(0, 1000)))
+  expect events == if is_rounded { [:rounded("tower"), :arrived] } else { [:arrived] }
+}
+
+test "a landmark is rounded on a slanting course that only clips its circle" {
+  bearing = each(0..36) * 10 + 3
+  (aside, is_rounded) = each((496, true), (504, false))
+  abeam = tower.position.toward((bearing + 90) % 360, aside)
+  var flight = Flight(plain, Field { ..airfield, position: abeam.toward(bearing, 990) })
+  flight.steer(:speed_up)
+  _ = flight.carry_out(:fly_to(abeam.toward((bearing + 180) % 360, 1000)))
+  expect flight.rounded.has("tower") == is_rounded
+}
+
+test "a glider that comes down short doesn't round what lay further along its course" {
+  wall = land.survey([], [tower], post => if post.north == 13_500 { 3000 * metre } else { 0 })
+  var flight = Flight(wall, airfield)
+  dead_air = Weather(wall, random.new(1))
+  flight.steer(:fly_to(tower.position))
+  while flight.advance(wall, dead_air).is_empty() {}
+  expect flight.glider.position.north < 13_500
+  expect flight.rounded == []
+}

@@ -61,6 +61,10 @@ pub fn Point.distance_to(self, other: Point) -> Distance {
 }
 
 pub fn Point.is_within(self, radius: Distance, other: Point) -> Bool {
+  claim if result {
+    (other.east - @east).abs() <= radius and (other.north - @north).abs() <= radius
+  }
+
   @squared_distance_to(other) <= radius * radius
 }
 
@@ -101,12 +105,36 @@ pub fn Line.new(from: Point, to: Point) -> Line { Line { from, to, length: from.
 pub fn Line.at(self, metres: Int) -> Point {
   require 0 <= metres <= @length
   claim if metres == @length { result == @to } else if metres == 0 { result == @from }
+  claim result.is_between(@from, @to)
 
   if metres == @length { return @to }
   Point {
     east: blend(@from.east, @to.east, metres, @length),
     north: blend(@from.north, @to.north, metres, @length),
   }
+}
+
+pub fn Line.passes_within(self, radius: Distance, point: Point) -> Bool {
+  claim result == any metres in 0..=@length { point.is_within(radius, @at(metres)) }
+
+  if @is_plainly_beyond(radius, point) { return false }
+  for metres in 0..@length + 1 {
+    if point.is_within(radius, @at(metres)) { return true }
+  }
+
+  false
+}
+
+// A quick test, by the rectangle that the line is in.
+fn Line.is_plainly_beyond(self, radius: Distance, point: Point) -> Bool {
+  claim every other: Point {
+    if result and other.is_between(@from, @to) { not point.is_within(radius, other) }
+  }
+
+  point.east + radius < min(@from.east, @to.east)
+    or point.east - radius > max(@from.east, @to.east)
+    or point.north + radius < min(@from.north, @to.north)
+    or point.north - radius > max(@from.north, @to.north)
 }
 
 // A line never doubles back.
