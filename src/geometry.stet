@@ -98,6 +98,12 @@ fn share_on_map(start: Coordinate, change: Int) -> F64 {
 }
 
 pub type Line { pub readonly from: Point, pub readonly to: Point, pub readonly length: Distance }
+  // The length is Pythagoras's, rounded up to a whole metre.
+  claim is_rounded_up_hypotenuse(@length, @to.east - @from.east, @to.north - @from.north)
+
+spec fn is_rounded_up_hypotenuse(length: Int, a: Int, b: Int) -> Bool {
+  length * length >= a * a + b * b and (length == 0 or (length - 1) * (length - 1) < a * a + b * b)
+}
 
 pub fn Line.new(from: Point, to: Point) -> Line { Line { from, to, length: from.distance_to(to) } }
 
@@ -106,6 +112,13 @@ pub fn Line.at(self, metres: Int) -> Point {
   require 0 <= metres <= @length
   claim if metres == @length { result == @to } else if metres == 0 { result == @from }
   claim result.is_between(@from, @to)
+
+  // It's straight and evenly paced: each coordinate is less than a metre from the exact one.
+  claim if @length > 0 {
+    ((result.east - @from.east) * @length - (@to.east - @from.east) * metres).abs() < @length
+      and ((result.north - @from.north) * @length - (@to.north - @from.north) * metres).abs()
+        < @length
+  }
 
   if metres == @length { return @to }
   Point {
@@ -170,6 +183,7 @@ proof fn blend_is_ordered(
 pub fn blend(start: Int, end: Int, part: Int, whole: Int) -> Int {
   require 0 <= part <= whole, whole > 0
   claim min(start, end) <= result <= max(start, end)
+  claim (result * whole - start * (whole - part) - end * part).abs() < whole
 
   start + (end - start) * part / whole
 }

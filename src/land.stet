@@ -10,6 +10,7 @@ pub type Elevation = Int where 0 <= it <= 3000 * metre
 // and a column beyond the map, so that every point has a post on each side.
 const post_spacing = 500
 const posts_per_side = world_size / post_spacing + 2
+const cell_area = post_spacing * post_spacing
 
 pub const field_radius = 300
 
@@ -53,15 +54,58 @@ spec fn Land.highest_post_around(self, point: Point) -> Int {
   )
 }
 
+// The exact height of an even slope between the posts around a point, times `cell_area`.
+spec fn Land.even_slope(self, point: Point) -> Int {
+  column = point.east / post_spacing
+  row = point.north / post_spacing
+  across = point.east % post_spacing
+  weighted(
+    weighted(@post(column, row), @post(column + 1, row), across),
+    weighted(@post(column, row + 1), @post(column + 1, row + 1), across),
+    point.north % post_spacing,
+  )
+}
+
+spec fn weighted(near: Int, far: Int, metres: Int) -> Int {
+  near * (post_spacing - metres) + far * metres
+}
+
 pub fn Land.ground(self, point: Point) -> Elevation {
   claim result <= @highest_post_around(point)
+
+  // It's within two millimetres of an even slope between the posts.
+  claim (result * cell_area - @even_slope(point)).abs() < 2 * cell_area
 
   column = point.east / post_spacing
   row = point.north / post_spacing
   across = point.east % post_spacing
   south = blend(@post(column, row), @post(column + 1, row), across, post_spacing)
   north = blend(@post(column, row + 1), @post(column + 1, row + 1), across, post_spacing)
-  blend(south, north, point.north % post_spacing, post_spacing)
+  up = point.north % post_spacing
+  spec exact_south = weighted(@post(column, row), @post(column + 1, row), across)
+  spec exact_north = weighted(@post(column, row + 1), @post(column + 1, row + 1), across)
+  proof errors_add_up(south, north, exact_south, exact_north, up)
+  blend(south, north, up, post_spacing)
+}
+
+// Blending two heights that are each less than a millimetre out adds less than one more.
+proof fn errors_add_up(
+  south: Elevation,
+  north: Elevation,
+  exact_south: Int,
+  exact_north: Int,
+  up: Int,
+) {
+  require 0 <= up < post_spacing
+  require (south * post_spacing - exact_south).abs() < post_spacing
+  require (north * post_spacing - exact_north).abs() < post_spacing
+  claim (
+    blend(south, north, up, post_spacing) * cell_area - weighted(exact_south, exact_north, up)
+  ).abs() < 2 * cell_area
+
+  down = post_spacing - up
+  prove ((south * post_spacing - exact_south) * down).abs() <= (post_spacing - 1) * down
+  prove ((north * post_spacing - exact_north) * up).abs() <= (post_spacing - 1) * up
 }
 
 // Returns a height that no ground exceeds, in the rectangle with these opposite corners.
@@ -109,4 +153,12 @@ pub fn Land.place_named(self, name: Str) -> Point? {
 test "the ground slopes evenly between posts, right up to the edge of the map" (point: Point) {
   slope = survey([], [], post => 100 * post.east + 20 * post.north)
   expect slope.ground(point) == 100 * point.east + 20 * point.north
+}
+
+test "a peak falls away evenly to the posts around it" {
+  summit = Point { east: 1000, north: 2000 }
+  peak = survey([], [], post => if post == summit { 800 * metre } else { 0 })
+  (east, north, height) =
+    each((0, 0, 800), (250, 0, 400), (0, -125, 600), (-250, 250, 200), (500, 0, 0))
+  expect peak.ground(Point { east: 1000 + east, north: 2000 + north }) == height * metre
 }
