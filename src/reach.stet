@@ -23,12 +23,33 @@ pub spec fn glide_clears(land: Land, glider: Glider, to: Point) -> Bool {
   every metres in 0..=line.length { start - metres * (metre / 20) > land.ground(line.at(metres)) }
 }
 
+// Whether that glide comes just this close to the ground, and no closer.
+pub spec fn is_least_height(spare: Int, land: Land, glider: Glider, to: Point) -> Bool {
+  line = Line(glider.position, to)
+  start = glider.gliding_altitude()
+  (every metres in 0..=line.length {
+    start - metres * (metre / 20) - land.ground(line.at(metres)) >= spare
+  })
+    and any metres in 0..=line.length {
+      start - metres * (metre / 20) - land.ground(line.at(metres)) == spare
+    }
+}
+
 // Nearest first.
 pub fn reachable_fields(land: Land, glider: Glider) -> List<Reachable> {
   claim every listed in result { glide_clears(land, glider, listed.field.position) }
   claim every field in land.fields {
     if glide_clears(land, glider, field.position) { result.any(listed => listed.field == field) }
   }
+
+  // What's shown beside each field is true.
+  claim every listed in result {
+    land.fields.has(listed.field)
+      and listed.distance == Line(glider.position, listed.field.position).length
+      and is_least_height(listed.spare, land, glider, listed.field.position)
+  }
+
+  claim every at in 1..result.size { result[at - 1].distance <= result[at].distance }
 
   var found = List<Reachable>()
   for field in land.fields {
@@ -44,6 +65,7 @@ pub fn reachable_fields(land: Land, glider: Glider) -> List<Reachable> {
 // Returns none if a still-air glide to that point would meet the ground.
 pub fn height_to_spare(land: Land, glider: Glider, to: Point) -> Int? {
   claim (result is not none) == glide_clears(land, glider, to)
+  claim if result is some(spare) { is_least_height(spare, land, glider, to) }
 
   line = Line(glider.position, to)
   start = glider.gliding_altitude()
@@ -57,11 +79,13 @@ pub fn height_to_spare(land: Land, glider: Glider, to: Point) -> Int? {
 // The list is only a prediction. This flies the glide as a pilot would, to prove it a true one.
 pub fn lands_in_still_air(land: Land, start: Glider, to: Point) -> Bool {
   claim if glide_clears(land, start, to) { result }
+  claim terminates
 
   var glider = copy start
   glider.steer(:land_at(to))
   loop {
     invariant if glide_clears(land, start, to) { glider.is_on_final_glide(land, to) }
+    decreases max(glider.energy(), 0)
 
     progress = glider.fly(land, Air {})
     if progress is not :flying { return progress is :landed and glider.position == to }
