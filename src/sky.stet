@@ -38,6 +38,8 @@ pub fn Sky.advance(edit self, land: Land, circling_gliders: [Point]) {
     identical(@storks[at], bird.after(senses))
   }
 
+  claim Weather.advance.calls.size == 1
+
   circlers = all_circlers(@storks, circling_gliders)
   for edit bird in @storks { bird = bird.after(sensed_by(bird, land, @weather, circlers)) }
   @weather.advance()

@@ -37,7 +37,8 @@ fn Thermal.advance(edit self, is_shaded: Bool, edit rng: Rng) {
   }
 
   claim if @strength > old @strength { not is_shaded and old @heat > 0 }
-  claim @source == old @source
+  claim if @is_releasing and not old @is_releasing { old @heat >= heat_to_release }
+  claim @source == old @source and @ground == old @ground
 
   if is_shaded {
     @heat = max(@heat - heat_lost_in_shade, 0)
@@ -67,14 +68,48 @@ fn Thermal.squared_distance_to_core(self, point: Point, altitude: Altitude, wind
   east * east + north * north
 }
 
+// The rule for the lean: air leaves the field, and moves one tick's wind for each 20 m that it
+// climbs. Keep this apart from `squared_distance_to_core`, which it's here to check.
+spec fn Thermal.is_near_core(
+  self,
+  radius: Int,
+  point: Point,
+  altitude: Altitude,
+  wind: Wind,
+) -> Bool {
+  core_east = @source.east + wind.east * (altitude - @ground) / (20 * metre)
+  core_north = @source.north + wind.north * (altitude - @ground) / (20 * metre)
+  (east, north) = (point.east - core_east, point.north - core_north)
+  east * east + north * north < radius * radius
+}
+
 spec fn Thermal.holds(self, point: Point, altitude: Altitude, wind: Wind) -> Bool {
   @strength > 0
     and @ground <= altitude < cloud_base
-    and @squared_distance_to_core(point, altitude, wind) < column_radius * column_radius
+    and @is_near_core(column_radius, point, altitude, wind)
+}
+
+// Along one axis, whether something that's this far from a field is farther upwind than a column is
+// wide.
+spec fn is_far_upwind(metres: Int, drift: Drift) -> Bool {
+  (drift >= 0 and metres <= -column_radius) or (drift <= 0 and metres >= column_radius)
 }
 
 fn Thermal.lift_at(self, point: Point, altitude: Altitude, wind: Wind) -> Lift {
   claim if result > 0 { @holds(point, altitude, wind) }
+  claim result <= @strength
+
+  // A pilot who's near the core, and below where lift fades, gets most of its strength.
+  claim if @is_near_core(column_radius / 2, point, altitude, wind)
+      and @ground <= altitude <= cloud_base - fading_depth {
+    result >= @strength * 3 / 4
+  }
+
+  // A column never leans into the wind, or across it where there's none.
+  claim if is_far_upwind(point.east - @source.east, wind.east)
+      or is_far_upwind(point.north - @source.north, wind.north) {
+    result == 0
+  }
 
   if @strength == 0 or altitude < @ground or altitude >= cloud_base { return 0 }
   whole = column_radius * column_radius
@@ -110,6 +145,14 @@ fn is_under(clouds: [Cloud], point: Point) -> Bool {
 pub type Weather { pub readonly wind: Wind, clouds: List<Cloud>, thermals: List<Thermal>, rng: Rng }
 
 pub fn Weather.new(land: Land, take rng: Rng) -> Weather {
+  // There's a column for each field and no other, and none has begun to rise.
+  claim result.thermals.size == land.fields.size
+  claim every at, thermal in result.thermals {
+    thermal.source == land.fields[at].position
+      and thermal.ground == land.ground(thermal.source)
+      and thermal.strength == 0
+  }
+
   Weather {
     wind: Wind { east: rng.between(6, max_drift), north: rng.between(-10, 10) },
     clouds: List.filled_by(cloud_count, _ => random_cloud(edit rng)),
@@ -132,6 +175,15 @@ pub fn Weather.advance(edit self) {
     }
   }
 
+  // A column stays on its field, and only grows if that field is warm and in the sun.
+  claim every at, thermal in @thermals {
+    before = (old @thermals)[at]
+    thermal.source == before.source
+      and thermal.ground == before.ground
+      and (thermal.strength <= before.strength
+        or (before.heat > 0 and not @is_shaded(thermal.source)))
+  }
+
   if @rng.below(30) == 0 {
     @wind = Wind { east: wander(@wind.east, edit @rng), north: wander(@wind.north, edit @rng) }
   }
@@ -149,8 +201,12 @@ pub fn Weather.is_shaded(self, point: Point) -> Bool { is_under(@clouds, point) 
 fn Weather.lift_at(self, point: Point, altitude: Altitude) -> Lift {
   // Air rises only inside a column that stands on a field.
   claim if result > 0 {
-    any thermal in @thermals { thermal.holds(point, altitude, @wind) }
+    any thermal in @thermals {
+      thermal.holds(point, altitude, @wind) and result == thermal.lift_at(point, altitude, @wind)
+    }
   }
+
+  claim every thermal in @thermals { result >= thermal.lift_at(point, altitude, @wind) }
 
   var strongest: Lift = 0
   for thermal in @thermals {

@@ -41,6 +41,32 @@ test "a column leans downwind" {
   expect weather.air_at(core, 10 * metre).lift == 0
 }
 
+type Climb = Int where 0 <= it <= 1000
+
+test "in any wind, lift is strongest where the air from the field has drifted to" (
+  wind: Wind,
+  climb: Climb,
+) {
+  plateau = land.survey(one_field.fields, [], _ => 400 * metre)
+  var weather = with_column(wind)
+  weather.thermals[0].ground = Weather(plateau, random.new(1)).thermals[0].ground
+
+  // The air climbs at 4 m/s, and the wind is given for five seconds.
+  seconds = F64(climb) / 4.0
+  core = middle.moved(Offset {
+    east: (F64(wind.east) / 5.0 * seconds).to_int_clamped(-1000, 1000),
+    north: (F64(wind.north) / 5.0 * seconds).to_int_clamped(-1000, 1000),
+  })
+
+  altitude = (400 + climb) * metre
+  expect weather.air_at(core, altitude).lift >= 3999
+  expect weather.air_at(core, 400 * metre - 1).lift == 0
+  for side in Compass.all {
+    expect weather.air_at(core.toward(side.bearing, 645), altitude).lift > 0
+    expect weather.air_at(core.toward(side.bearing, 655), altitude).lift == 0
+  }
+}
+
 test "lift weakens toward a column's edge and its top" {
   weather = with_column(Wind {})
   expect [0, 325, 650].map(out => weather.air_at(middle.toward(0, out), 500 * metre).lift)
@@ -61,6 +87,18 @@ test "a shadow kills a column within a minute, and none rises while it stays" {
     weather.advance()
     expect (weather.lift_over_field() > 0) == (tick < 12)
   }
+}
+
+test "a shadow is a disc under its cloud" {
+  weather = Weather {
+    ..clear_day(Wind {}),
+    clouds: [Cloud { east: 9000, north: 15_000, radius: 1500 }],
+  }
+
+  under = Point { east: 9000, north: 15_000 }
+  side = each(Compass.all)
+  expect weather.is_shaded(under.toward(side.bearing, 1499))
+  expect not weather.is_shaded(under.toward(side.bearing, 1501))
 }
 
 test "shadows drift downwind, and come back on the other side" {
