@@ -3,7 +3,7 @@ import random
 import ./geometry { Point, world_size }
 import ./land { Land, metre }
 import ./stork { Senses, Stork, eyesight }
-import ./weather { Weather }
+import ./weather { Weather, only_a_turn_is_felt }
 
 const stork_count = 180
 
@@ -50,6 +50,11 @@ fn all_circlers(storks: [Stork], circling_gliders: [Point]) -> List<Point> {
 }
 
 fn sensed_by(bird: Stork, land: Land, weather: Weather, circlers: [Point]) -> Senses {
+  // It sees just the circlers that are within 4 km.
+  claim every spot: Point {
+    result.circlers.has(spot) == (circlers.has(spot) and bird.position.is_within(4000, spot))
+  }
+
   Senses {
     air: weather.air_at(bird.position, bird.altitude),
     ground: land.ground(bird.position),
@@ -68,10 +73,11 @@ pub proof fn storks_know_no_map(
   other_weather: Weather,
 ) {
   require land.ground(bird.position) == other_land.ground(bird.position)
-  require weather.air_at(bird.position, bird.altitude)
-    == other_weather.air_at(bird.position, bird.altitude)
-  claim identical(
-    bird.after(sensed_by(bird, land, weather, circlers)),
-    bird.after(sensed_by(bird, other_land, other_weather, circlers)),
-  )
+  require weather.feels_like(other_weather, bird.position, bird.altitude)
+  claim if sensed_by(bird, land, weather, circlers) returns senses
+      and sensed_by(bird, other_land, other_weather, circlers) returns other_senses {
+    senses == other_senses and identical(bird.after(senses), bird.after(other_senses))
+  }
+
+  only_a_turn_is_felt(weather, other_weather, bird.position, bird.altitude)
 }

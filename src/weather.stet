@@ -216,8 +216,40 @@ fn Weather.lift_at(self, point: Point, altitude: Altitude) -> Lift {
   strongest
 }
 
+// Whether both have the same wind, and the same lift all over a 100 m turn around this point.
+pub spec fn Weather.feels_like(self, other: Weather, point: Point, altitude: Altitude) -> Bool {
+  @wind == other.wind and every spot: Point {
+    if point.is_within(100, spot) { @lift_at(spot, altitude) == other.lift_at(spot, altitude) }
+  }
+}
+
+// What's felt at a point, including the stronger side, tells nothing of the air outside a turn.
+pub proof fn only_a_turn_is_felt(
+  weather: Weather,
+  other: Weather,
+  point: Point,
+  altitude: Altitude,
+) {
+  require weather.feels_like(other, point, altitude)
+  claim if weather.air_at(point, altitude) returns felt
+      and other.air_at(point, altitude) returns other_felt {
+    felt == other_felt
+  }
+
+  prove weather.lift_at(point, altitude) == other.lift_at(point, altitude)
+  prove weather.lift_across(point, altitude, turn_radius, 0)
+    == other.lift_across(point, altitude, turn_radius, 0)
+  prove weather.lift_across(point, altitude, 0, turn_radius)
+    == other.lift_across(point, altitude, 0, turn_radius)
+}
+
 pub fn Weather.air_at(self, point: Point, altitude: Altitude) -> Air {
   claim result.lift == @lift_at(point, altitude) and result.wind == @wind
+
+  // In dead air, nothing points the way to a column.
+  claim if result.stronger is not none {
+    any spot: Point { point.is_within(100, spot) and @lift_at(spot, altitude) > 0 }
+  }
 
   tilt = Offset {
     east: @lift_across(point, altitude, turn_radius, 0),

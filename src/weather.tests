@@ -80,6 +80,11 @@ test "a turn feels stronger on the side of the core" {
   expect felt.stronger == (side.bearing + 180) % 360
 }
 
+test "a column can't be felt from outside a turn's reach of its edge" {
+  spot = middle.toward(each(Compass.all).bearing, each(751, 1000, 2000, 5000))
+  expect with_column(Wind {}).air_at(spot, 500 * metre) == Air {}
+}
+
 test "a shadow kills a column within a minute, and none rises while it stays" {
   var weather = with_column(Wind {})
   for tick in 1..600 {
