@@ -1,10 +1,9 @@
 // One flight, from the end of the tow to the ground, and how much of the tour it has made.
-import ./air { tick_seconds }
+import ./air { Air, tick_seconds }
 import ./geometry { Line }
 import ./glider { Glider, Order }
 import ./land { Field, Land, Landmark, metre }
 import ./track { Fix, Track }
-import ./weather { Weather }
 
 const tow_height = 700 * metre
 const landmark_radius = 500
@@ -39,10 +38,9 @@ pub fn Flight.steer(edit self, order: Order) {
   @glider.steer(order)
 }
 
-// Flies for one tick, and returns what happened.
-pub fn Flight.advance(edit self, land: Land, weather: Weather) -> List<Event> {
-  claim @glider.energy() - old @glider.energy()
-    <= weather.air_at(old @glider.position, old @glider.altitude).lift * tick_seconds
+// Flies for one tick in the air that's at the glider, and returns what happened.
+pub fn Flight.advance(edit self, land: Land, here: Air) -> List<Event> {
+  claim @glider.energy() <= old @glider.energy() + here.lift * tick_seconds
 
   // A landmark is rounded just when some metre of the tick's way is within 500 m of it.
   claim every name: Text {
@@ -55,7 +53,7 @@ pub fn Flight.advance(edit self, land: Land, weather: Weather) -> List<Event> {
 
   start = @glider.position
   energy_before = @glider.energy()
-  progress = @glider.fly(land, weather.air_at(@glider.position, @glider.altitude))
+  progress = @glider.fly(land, here)
   @track.record(@glider.position, @glider.altitude, @glider.energy() - energy_before)
   @ticks += 1
 

@@ -1,4 +1,4 @@
-import random
+import ./air { Wind }
 import ./geometry { Point }
 
 const airfield = Field {
@@ -15,10 +15,9 @@ const other_field = Field {
 
 const tower = Landmark { name: "tower", position: Point { east: 12_000, north: 14_000 } }
 const plain = land.survey([airfield, other_field], [tower], _ => 0)
+const dead_air = Air { wind: Wind { east: 10, north: -5 } }
 
-// The weather isn't advanced, so no field has released any air.
 fn Flight.carry_out(edit self, order: Order) -> List<Event> {
-  dead_air = Weather(plain, random.new(1))
   @steer(order)
   var events = List<Event>()
   while events.last() is none or events.last() is some(:rounded(_)) {
@@ -74,7 +73,6 @@ test "a landmark is rounded on a slanting course that only clips its circle" {
 test "a glider that comes down short doesn't round what lay further along its course" {
   wall = land.survey([], [tower], post => if post.north == 13_500 { 3000 * metre } else { 0 })
   var flight = Flight(wall, airfield)
-  dead_air = Weather(wall, random.new(1))
   flight.steer(:fly_to(tower.position))
   while flight.advance(wall, dead_air).is_empty() {}
   expect flight.glider.position.north < 13_500

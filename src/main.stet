@@ -8,7 +8,13 @@ import shared_state
 import tasks
 import server/listener
 import ./club { SharedClub }
+import ./pilot { Pilot }
+import ./sky
 import ./talk
+import ./weather { Weather }
+
+// The air is only ever felt where a glider or a stork is.
+claim never uses Weather.air_at except [Pilot.air_felt, sky.sensed_by]
 
 type TickTime = Duration where it >= 1ms, "has to be at least 1ms"
 

@@ -1,4 +1,7 @@
 // One pilot's seat: what each command does, and what the pilot is told as the flight goes on.
+part pilot_proofs
+
+import ./air { Air, tick_seconds }
 import ./command { Command, InFlight, ReadingInterval }
 import ./flight { Flight }
 import ./glider { Order }
@@ -8,7 +11,7 @@ import ./report
 import ./sighting { Sighting }
 import ./valley { home, valley }
 import ./view { View }
-import ./weather { Weather }
+import ./weather { Weather, only_a_turn_is_felt }
 
 const briefing_interval = 15  // In ticks.
 const sightings_in_briefing = 4
@@ -88,8 +91,24 @@ fn carry_out(edit flight: Flight, action: InFlight) -> Text {
 
 // Flies for one tick, and returns any news for the other pilots.
 pub fn Pilot.advance(edit self, weather: Weather) -> List<Text> {
+  claim if old @flight is some(before) and @flight is some(after) {
+    after.glider.energy()
+      <= before.glider.energy()
+        + weather.air_at(before.glider.position, before.glider.altitude).lift * tick_seconds
+  }
+
+  @fly_through(@air_felt(weather) else return [])
+}
+
+// This is all that a pilot ever learns of the rising air. It's none on the ground.
+fn Pilot.air_felt(self, weather: Weather) -> Air? {
+  glider = try @flight?.glider
+  weather.air_at(glider.position, glider.altitude)
+}
+
+fn Pilot.fly_through(edit self, here: Air) -> List<Text> {
   edit flight = @flight else return []
-  events = flight.advance(valley, weather)
+  events = flight.advance(valley, here)
   for event in events { @outbox.add(report.event(valley, flight, event)) }
   news = events.filter_map(event => report.news(@name, flight, event))
   if events.any(event => event is :ended(_)) {
@@ -102,11 +121,12 @@ pub fn Pilot.advance(edit self, weather: Weather) -> List<Text> {
 
 // Tells a pilot in the air whatever is due at this tick.
 pub fn Pilot.brief(edit self, weather: Weather, traffic: [Sighting]) {
+  @read_instruments(@air_felt(weather) else return, traffic)
+}
+
+fn Pilot.read_instruments(edit self, here: Air, traffic: [Sighting]) {
   flight = @flight else return
-  if flight.ticks % @reading_interval == 0 {
-    here = weather.air_at(flight.glider.position, flight.glider.altitude)
-    @outbox.add(report.reading(valley, flight, here))
-  }
+  if flight.ticks % @reading_interval == 0 { @outbox.add(report.reading(valley, flight, here)) }
 
   // The first briefing comes just after the launch.
   if flight.ticks % briefing_interval == 1 {

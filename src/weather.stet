@@ -216,6 +216,11 @@ fn Weather.lift_at(self, point: Point, altitude: Altitude) -> Lift {
   strongest
 }
 
+// Whether both have the same wind and clouds. Their columns may be anywhere.
+pub spec fn Weather.looks_like(self, other: Weather) -> Bool {
+  @wind == other.wind and identical(@clouds, other.clouds)
+}
+
 // Whether both have the same wind, and the same lift all over a 100 m turn around this point.
 pub spec fn Weather.feels_like(self, other: Weather, point: Point, altitude: Altitude) -> Bool {
   @wind == other.wind and every spot: Point {
