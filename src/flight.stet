@@ -22,6 +22,10 @@ pub type Flight {
 }
 
 pub fn Flight.new(land: Land, airfield: Field) -> Flight {
+  claim result.glider.position == airfield.position
+  claim result.glider.altitude == land.ground(airfield.position) + 700 * metre
+  claim result.glider.pace is :circling and result.rounded.is_empty()
+
   altitude = land.ground(airfield.position) + tow_height
   Flight {
     glider: Glider(airfield.position, altitude),
@@ -33,7 +37,7 @@ pub fn Flight.new(land: Land, airfield: Field) -> Flight {
 pub fn Flight.time(self) -> Duration { Duration.from_seconds(@ticks * tick_seconds) }
 
 pub fn Flight.steer(edit self, order: Order) {
-  claim @glider.energy() == old @glider.energy()
+  claim @glider.is_where(old @glider) and @ticks == old @ticks and @rounded == old @rounded
 
   @glider.steer(order)
 }
@@ -41,6 +45,12 @@ pub fn Flight.steer(edit self, order: Order) {
 // Flies for one tick in the air that's at the glider, and returns what happened.
 pub fn Flight.advance(edit self, land: Land, here: Air) -> List<Event> {
   claim @glider.energy() <= old @glider.energy() + here.lift * tick_seconds
+  claim @ticks == old @ticks + 1
+
+  // Unless the flight has ended, the glider is above the ground, and has paid for the tick.
+  claim result.any(event => event is :ended(_))
+    or (@glider.altitude > land.ground(@glider.position)
+      and @glider.has_paid_since(old @glider, here.lift))
 
   // A landmark is rounded just when some metre of the tick's way is within 500 m of it.
   claim every name: Text {

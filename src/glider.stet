@@ -1,5 +1,5 @@
 // How a glider flies. Only this module can change a glider's height or speed.
-import ./air { Air, Altitude, Wind, tick_seconds }
+import ./air { Air, Altitude, Lift, Wind, tick_seconds }
 import ./geometry { Distance, Line, Point }
 import ./land { Land, metre }
 
@@ -39,6 +39,17 @@ pub fn Glider.energy(self) -> Int { @altitude + @pace.speed_height() }
 // The altitude that it would have once it had settled at its best glide.
 pub fn Glider.gliding_altitude(self) -> Altitude { @energy() - Pace.best_glide.speed_height() }
 
+// Whether both are at the same place, height and speed, and so have the same energy.
+pub spec fn Glider.is_where(self, other: Glider) -> Bool {
+  @position == other.position and @altitude == other.altitude and @pace == other.pace
+}
+
+// The rule for a whole tick in the air: it gains what the air rose at most, less the least sink.
+pub spec fn Glider.has_paid_since(self, before: Glider, lift: Lift) -> Bool {
+  gain = @altitude + @pace.speed_height() - before.altitude - before.pace.speed_height()
+  gain <= (lift - Pace.circling.sink) * tick_seconds
+}
+
 // Whether it's heading in to land at that point, high enough for all the rest of the way.
 pub spec fn Glider.is_on_final_glide(self, land: Land, to: Point) -> Bool {
   course = @course else return false
@@ -52,7 +63,7 @@ pub spec fn Glider.is_on_final_glide(self, land: Land, to: Point) -> Bool {
 }
 
 pub fn Glider.steer(edit self, order: Order) {
-  claim @energy() == old @energy() and @position == old @position
+  claim @is_where(old self)
 
   match order {
     :circle => @course = none
@@ -68,11 +79,9 @@ pub fn Glider.steer(edit self, order: Order) {
 
 // Flies for one tick, in the air that's at the glider's position.
 pub fn Glider.fly(edit self, land: Land, here: Air) -> Progress {
-  // It gains no more than the air rose, and in air that isn't rising it always pays for a tick.
+  // It gains no more than the air rose, and it pays for every tick that it stays up.
   claim @energy() <= old @energy() + here.lift * tick_seconds
-  claim if here.lift == 0 and result is :flying | :arrived {
-    @energy() <= old @energy() - Pace.circling.sink * tick_seconds
-  }
+  claim if result is :flying | :arrived { @has_paid_since(old self, here.lift) }
 
   claim (result is :hit_ground) == (@altitude <= land.ground(@position))
   claim every to: Point {

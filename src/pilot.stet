@@ -1,7 +1,7 @@
 // One pilot's seat: what each command does, and what the pilot is told as the flight goes on.
 part pilot_proofs
 
-import ./air { Air, tick_seconds }
+import ./air { Air }
 import ./command { Command, InFlight, ReadingInterval }
 import ./flight { Flight }
 import ./glider { Order }
@@ -26,9 +26,17 @@ pub type Pilot {
 pub fn Pilot.new(name: Str) -> Pilot { Pilot { name } }
 
 pub fn Pilot.obey(edit self, request: Command, weather: Weather, traffic: [Sighting]) {
-  // No command gives a glider energy, and that includes launching again.
+  // No command moves a glider or gives it energy, and that includes launching again.
   claim if old @flight is some(before) {
-    @flight is some(after) and after.glider.energy() == before.glider.energy()
+    @flight is some(after)
+      and after.glider.is_where(before.glider)
+      and after.ticks == before.ticks
+      and after.rounded == before.rounded
+  }
+
+  // The only way into the air is the tow at home.
+  claim if old @flight is none {
+    if request is :launch { @flight == Flight(valley, home) } else { @flight is none }
   }
 
   reply = match request {
@@ -69,7 +77,8 @@ fn Pilot.launch(edit self) -> Text {
 }
 
 fn carry_out(edit flight: Flight, action: InFlight) -> Text {
-  claim flight.glider.energy() == old flight.glider.energy()
+  claim flight.glider.is_where(old flight.glider)
+  claim flight.ticks == old flight.ticks and flight.rounded == old flight.rounded
 
   order: Order = match action {
     :fly_toward(bearing, distance) => :fly_to(flight.glider.position.toward(bearing, distance))
@@ -89,13 +98,22 @@ fn carry_out(edit flight: Flight, action: InFlight) -> Text {
   report.order(valley, flight.glider, order)
 }
 
+// The rule for a tick: a pilot who's flying after it was flying before, is above the ground, and
+// has gained only from the air that was at the glider.
+pub spec fn Pilot.has_flown_a_tick_since(self, earlier: Pilot, weather: Weather) -> Bool {
+  after = @flight else return true
+  before = earlier.flight else return false
+  after.ticks == before.ticks + 1
+    and after.glider.altitude > valley.ground(after.glider.position)
+    and after.glider.has_paid_since(
+      before.glider,
+      weather.air_at(before.glider.position, before.glider.altitude).lift,
+    )
+}
+
 // Flies for one tick, and returns any news for the other pilots.
 pub fn Pilot.advance(edit self, weather: Weather) -> List<Text> {
-  claim if old @flight is some(before) and @flight is some(after) {
-    after.glider.energy()
-      <= before.glider.energy()
-        + weather.air_at(before.glider.position, before.glider.altitude).lift * tick_seconds
-  }
+  claim @has_flown_a_tick_since(old self, weather)
 
   @fly_through(@air_felt(weather) else return [])
 }
@@ -121,6 +139,8 @@ fn Pilot.fly_through(edit self, here: Air) -> List<Text> {
 
 // Tells a pilot in the air whatever is due at this tick.
 pub fn Pilot.brief(edit self, weather: Weather, traffic: [Sighting]) {
+  claim identical(@flight, old @flight)
+
   @read_instruments(@air_felt(weather) else return, traffic)
 }
 

@@ -1,4 +1,5 @@
 import random
+import ./air { tick_seconds }
 import ./geometry { Bearing, Distance }
 
 type Wait = Int where 0 <= it <= 40
