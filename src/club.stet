@@ -3,8 +3,9 @@
 import shared_state { SharedState, Table, Tx, Visitor }
 import tasks
 import ./command { Command }
+import ./flight { Flight }
 import ./outbox { Outbox }
-import ./pilot { Pilot }
+import ./pilot { Pilot, is_a_tick_of_flight }
 import ./sighting { Sighting }
 import ./sky { Sky }
 import ./valley { valley }
@@ -22,6 +23,36 @@ const introduction = """
 pub shared port SharedClub = SharedState<Club>
 
 pub type Club { sky: Sky, pilots: Table<Text, Pilot> = Table() }
+  // Only a tick moves a glider that's in the air, or changes its height or speed.
+  claim every method except [advance, fly_gliders] { @has_gliders_where(old self) }
+
+spec fn Club.flight_of(self, name: Str) -> read Flight? { (try @pilots.get(name)).flight }
+
+spec fn Club.has_gliders_where(self, earlier: Club) -> Bool {
+  every name: Text {
+    if earlier.flight_of(name) is some(before) and @flight_of(name) is some(after) {
+      after.glider.is_where(before.glider)
+    }
+  }
+}
+
+spec fn Club.has_same_flights(self, earlier: Club) -> Bool {
+  identical(@sky, earlier.sky)
+    and every name: Text { identical(@flight_of(name), earlier.flight_of(name)) }
+}
+
+// Whether this pilot is on the ground, or else has flown just one tick in the present weather.
+spec fn Club.has_flown(self, name: Str, earlier: Club) -> Bool {
+  after = @flight_of(name) else return true
+  earlier.flight_of(name) is some(before) and is_a_tick_of_flight(before, after, @sky.weather)
+}
+
+// Whether the sky, and every pilot but this one, are just as they were.
+spec fn Club.has_only_changed(self, name: Str, earlier: Club) -> Bool {
+  identical(@sky, earlier.sky) and every other: Text {
+    other == name or identical(@pilots.get(other), earlier.pilots.get(other))
+  }
+}
 
 fn Club.visit_tables(edit self, edit visitor: Visitor) { @pilots.visit(edit visitor) }
 
@@ -31,15 +62,24 @@ pub fn new(seed: u64) -> SharedState<Club> {
 
 // Returns false if the name is taken.
 pub fn Club.join(edit self, edit tx: Tx, name: Str) -> Bool {
+  claim result == not (old @pilots).has(name)
+  claim @has_only_changed(name, old self) and (result or identical(self, old self))
+
   if @pilots.has(name) { return false }
   @pilots.put(name, Pilot(name))
   @tell(edit tx, name, "Welcome, {name}. Pilots here: {@pilots.size()}.\n{introduction}")
   true
 }
 
-pub fn Club.leave(edit self, name: Str) { @pilots.remove(name) }
+pub fn Club.leave(edit self, name: Str) {
+  claim @has_only_changed(name, old self) and not @pilots.has(name)
+
+  @pilots.remove(name)
+}
 
 pub fn Club.obey(edit self, edit tx: Tx, name: Str, request: Command) {
+  claim @has_only_changed(name, old self)
+
   traffic = @traffic()
   @pilots.at_to_edit(name).obey(request, @sky.weather, traffic)
   tx.wake_all(output_signal(name))
@@ -47,16 +87,69 @@ pub fn Club.obey(edit self, edit tx: Tx, name: Str, request: Command) {
 
 // Moves the sky and every glider on by one tick.
 pub fn Club.advance(edit self, edit tx: Tx) {
-  flying = @pilots.keys_where((_, pilot) => pilot.flight is not none)
+  claim every name: Text { @has_flown(name, old self) }
+  claim Sky.advance.calls.size == 1
+
+  flying = @pilots_in_the_air()
   circling = @gliders().filter(seen => seen.is_circling).map(seen => seen.position)
   @sky.advance(valley, circling)
-  for name in flying {
-    for news in @pilots.at_to_edit(name).advance(@sky.weather) { @tell_others(edit tx, name, news) }
-  }
+  prove every name: Text { identical(@flight_of(name), (old self).flight_of(name)) }
+  prove every name: Text { flying.has(name) or @flight_of(name) is none }
+  @fly_gliders(edit tx, flying)
+  prove every name: Text { @has_flown(name, old self) }
 
   // Everyone moves before anyone looks, so that they all see the same moment.
+  @brief_pilots(edit tx, flying)
+}
+
+fn Club.pilots_in_the_air(self) -> Set<Text> {
+  claim every name: Text { result.has(name) == (@flight_of(name) is not none) }
+
+  names = @pilots.keys_where((_, pilot) => pilot.flight is not none)
+  prove every name: Text {
+    names.has(name) == (@pilots.get(name) is some(pilot) and pilot.flight is not none)
+  }
+
+  Set.of(names)
+}
+
+fn Club.fly_gliders(edit self, edit tx: Tx, flying: Set<Text>) {
+  claim identical(@sky, old @sky)
+  claim every name: Text {
+    if flying.has(name) {
+      @has_flown(name, old self)
+    } else {
+      identical(@flight_of(name), (old self).flight_of(name))
+    }
+  }
+
+  for name in flying {
+    invariant identical(@sky, old @sky)
+    invariant every other: Text {
+      if flying.has(other) and not _rest.has(other) {
+        @has_flown(other, old self)
+      } else {
+        identical(@flight_of(other), (old self).flight_of(other))
+      }
+    }
+
+    all_news = @pilots.at_to_edit(name).advance(@sky.weather)
+    spec flown = self
+    for news in all_news {
+      invariant @has_same_flights(flown)
+
+      @tell_others(edit tx, name, news)
+    }
+  }
+}
+
+fn Club.brief_pilots(edit self, edit tx: Tx, flying: Set<Text>) {
+  claim @has_same_flights(old self)
+
   traffic = @traffic()
   for name in flying {
+    invariant @has_same_flights(old self)
+
     @pilots.at_to_edit(name).brief(@sky.weather, traffic)
     tx.wake_all(output_signal(name))
   }
@@ -74,7 +167,11 @@ fn Club.gliders(self) -> List<Sighting> {
 }
 
 fn Club.tell_others(edit self, edit tx: Tx, source: Str, line: Str) {
+  claim @has_same_flights(old self)
+
   for name in @pilots.keys() {
+    invariant @has_same_flights(old self)
+
     if name != source { @tell(edit tx, name, line) }
   }
 }
@@ -90,5 +187,7 @@ pub fn output_signal(name: Str) -> tasks.Notify { output_added.derive_from_text(
 pub fn Club.has_output(self, name: Str) -> Bool { not @pilots.at(name).outbox.text.is_empty() }
 
 pub fn Club.take_outbox(edit self, name: Str) -> Outbox {
+  claim @has_only_changed(name, old self)
+
   replace(edit @pilots.at_to_edit(name).outbox, Outbox())
 }

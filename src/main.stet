@@ -16,6 +16,9 @@ import ./weather { Weather }
 // The air is only ever felt where a glider or a stork is.
 claim never uses Weather.air_at except [Pilot.air_felt, sky.sensed_by]
 
+// Only the clock moves the sky on.
+claim never uses club.Club.advance except [run_sky]
+
 type TickTime = Duration where it >= 1ms, "has to be at least 1ms"
 
 data Options is cli.Cli {

@@ -98,22 +98,20 @@ fn carry_out(edit flight: Flight, action: InFlight) -> Text {
   report.order(valley, flight.glider, order)
 }
 
-// The rule for a tick: a pilot who's flying after it was flying before, is above the ground, and
-// has gained only from the air that was at the glider.
-pub spec fn Pilot.has_flown_a_tick_since(self, earlier: Pilot, weather: Weather) -> Bool {
-  after = @flight else return true
-  before = earlier.flight else return false
+// The rule for a tick that a glider stays up: it ends above the ground, and has gained only from
+// the air that was at its position.
+pub spec fn is_a_tick_of_flight(before: Flight, after: Flight, weather: Weather) -> Bool {
+  here = weather.air_at(before.glider.position, before.glider.altitude)
   after.ticks == before.ticks + 1
     and after.glider.altitude > valley.ground(after.glider.position)
-    and after.glider.has_paid_since(
-      before.glider,
-      weather.air_at(before.glider.position, before.glider.altitude).lift,
-    )
+    and after.glider.has_paid_since(before.glider, here.lift)
 }
 
 // Flies for one tick, and returns any news for the other pilots.
 pub fn Pilot.advance(edit self, weather: Weather) -> List<Text> {
-  claim @has_flown_a_tick_since(old self, weather)
+  claim if @flight is some(after) {
+    old @flight is some(before) and is_a_tick_of_flight(before, after, weather)
+  }
 
   @fly_through(@air_felt(weather) else return [])
 }

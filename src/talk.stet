@@ -30,6 +30,10 @@ fn leave(name: Str) {
 }
 
 pub fn handle_connection(edit connection: listener.Connection) {
+  // A connection only commands, and only hears, the pilot that it signed in.
+  claim before club.Club.obey(name: pilot) { club.Club.join(name: pilot) returned true }
+  claim before club.Club.take_outbox(name: pilot) { club.Club.join(name: pilot) returned true }
+
   member = sign_in(edit connection) else return
   name = member.name
   connection.idle_timeout = pilot_idle_timeout
