@@ -30,6 +30,8 @@ pub type Glider {
   pub readonly course: Course? = none,  // With no course, it circles.
   pub readonly is_hurrying: Bool = false,
 }
+  // A glider with a course is on it, so it can't jump to some other part of the way.
+  claim if @course is some(course) { @position == course.line.at(course.flown) }
 
 pub fn Glider.new(position: Point, altitude: Altitude) -> Glider { Glider { position, altitude } }
 
@@ -77,6 +79,24 @@ pub fn Glider.steer(edit self, order: Order) {
   }
 }
 
+// Whether it got here along its course, or else with the wind, above the ground all the way. On a
+// course, it climbs or sinks evenly through the tick.
+spec fn Glider.has_cleared_the_way_since(self, before: Glider, land: Land, here: Air) -> Bool {
+  course = before.course else {
+    drift = Line(before.position, before.position.moved(here.wind.drift()))
+    return @position == drift.to
+      and every metres in 0..=drift.length { @altitude > land.ground(drift.at(metres)) }
+  }
+
+  start = before.altitude + before.pace.speed_height() - @pace.speed_height()
+  stride = ground_covered(@pace, here.wind, course.line)
+  last = min(course.flown + stride, course.line.length)
+  slope = ((here.lift - @pace.sink) * tick_seconds).floor_div(stride)
+  @position == course.line.at(last) and every metres in course.flown..=last {
+    start + slope * (metres - course.flown) > land.ground(course.line.at(metres))
+  }
+}
+
 // Flies for one tick, in the air that's at the glider's position.
 pub fn Glider.fly(edit self, land: Land, here: Air) -> Progress {
   // It gains no more than the air rose, and it pays for every tick that it stays up.
@@ -91,7 +111,10 @@ pub fn Glider.fly(edit self, land: Land, here: Air) -> Progress {
     }
   }
 
-  course = @course else return @circle(land, here)
+  // However thin a hill is, a glider that hasn't hit the ground has cleared every metre of it.
+  claim if result is not :hit_ground { @has_cleared_the_way_since(old self, land, here) }
+
+  course = @course.take() else return @circle(land, here)
   @glide(land, here, course)
 }
 
@@ -115,7 +138,6 @@ fn Glider.glide(edit self, land: Land, here: Air, course: Course) -> Progress {
     return :flying
   }
 
-  @course = none
   if course.is_landing { return :landed }
 
   // The rest of the tick is spent over the spot, and isn't free.
@@ -149,7 +171,7 @@ fn ground_covered(pace: Pace, wind: Wind, line: Line) -> Int {
 // Moves along part of a line, climbing by `slope` for each metre. It stops and returns false at the
 // first metre that isn't above the ground, so no hill is too thin to be hit.
 fn Glider.travel(edit self, land: Land, line: Line, first: Int, last: Int, slope: Int) -> Bool {
-  require 0 <= first <= last <= line.length
+  require 0 <= first <= last <= line.length, @course is none
   claim result == every metres in first..=last {
     old @altitude + slope * (metres - first) > land.ground(line.at(metres))
   }
