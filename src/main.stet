@@ -8,6 +8,7 @@ import shared_state
 import tasks
 import server/listener
 import ./club { SharedClub }
+import ./metronome { Metronome }
 import ./pilot { Pilot }
 import ./sky
 import ./talk
@@ -44,9 +45,11 @@ fn main() {
   }
 }
 
-// If the machine can't keep up, the sky slows down for everyone alike.
 fn run_sky(tick: Duration) {
-  while tasks.sleep(tick) is :woke {
-    shared_state.change(SharedClub, (state, tx) => state.advance(edit tx))
+  var metronome = Metronome(tick, Clock.monotonic())
+  while tasks.sleep(metronome.next_tick - Clock.monotonic()) is :woke {
+    for _ in 0..metronome.take_due(Clock.monotonic()) {
+      shared_state.change(SharedClub, (state, tx) => state.advance(edit tx))
+    }
   }
 }

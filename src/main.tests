@@ -207,6 +207,25 @@ test "a client that stops reading holds nobody up, and loses its seat" with scen
   })
 }
 
+test "a client that floods commands and reads the replies gets them all, and changes nobody's flight"
+    with scenarios {
+  with_server(() => {
+    join("ann")
+    join("bob")
+    since = checkpoint()
+    _ = send("ann", "launch\nland kiln\n")
+    flood = "launch\n" + "fields\nfast\nfly s\n\nnonsense\n".repeat(100) + "every 60\n"
+    replies = send_until("bob", flood, "A reading every 60 ticks.")
+    for reply in ["Fields in reach in still air:", "You'll glide fast.", "Gliding ", "Say again?"] {
+      expect replies.count(reply) == 100
+    }
+
+    log = send_until("ann", "", "Landmarks rounded")
+    expect log.contains("You land at kiln.\n") and log.contains("You flew 3.6 km in 02:45")
+    expect checkpoint().at - since.at < 35_000
+  })
+}
+
 test "a pilot is only disconnected after half an hour of silence" with scenarios {
   scenarios.run(main, settings: ["--listen", "127.0.0.1:8090", "--tick", "1m"], () => {
     join("ann")
