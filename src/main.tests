@@ -235,3 +235,29 @@ test "a pilot is only disconnected after half an hour of silence" with scenarios
     expect receive("ann") == "You've been silent for too long. Goodbye.\n"
   })
 }
+
+test "a client without a name loses its seat after a minute, whatever it sends" with scenarios {
+  with_server(() => {
+    join("ann")
+    stalling = each("", "ann\n", "b")
+    for _ in 0..5 {
+      expect not write_bytes("nameless", stalling, 1s).is_closed()
+      wait(10s)
+    }
+
+    wait(11s)
+    farewell = write_bytes("nameless", "", 1s)
+    expect farewell.bytes() == "You've been silent for too long. Goodbye.\n"
+    expect farewell.is_closed()
+  })
+}
+
+test "a pilot who gives a name at the last moment keeps the seat" with scenarios {
+  with_server(() => {
+    expect receive("ann") == greeting
+    wait(58s)
+    join("ann")
+    wait(2m)
+    expect send("ann", "circle\n") == "Launch first.\n"
+  })
+}
