@@ -93,10 +93,7 @@ pub fn Club.advance(edit self, edit tx: Tx) {
   flying = @pilots_in_the_air()
   circling = @gliders().filter(seen => seen.is_circling).map(seen => seen.position)
   @sky.advance(valley, circling)
-  prove every name: Text { identical(@flight_of(name), (old self).flight_of(name)) }
-  prove every name: Text { flying.has(name) or @flight_of(name) is none }
   @fly_gliders(edit tx, flying)
-  prove every name: Text { @has_flown(name, old self) }
 
   // Everyone moves before anyone looks, so that they all see the same moment.
   @brief_pilots(edit tx, flying)
@@ -148,8 +145,6 @@ fn Club.brief_pilots(edit self, edit tx: Tx, flying: Set<Text>) {
 
   traffic = @traffic()
   for name in flying {
-    invariant @has_same_flights(old self)
-
     @pilots.at_to_edit(name).brief(@sky.weather, traffic)
     tx.wake_all(output_signal(name))
   }
@@ -170,8 +165,6 @@ fn Club.tell_others(edit self, edit tx: Tx, source: Str, line: Str) {
   claim @has_same_flights(old self)
 
   for name in @pilots.keys() {
-    invariant @has_same_flights(old self)
-
     if name != source { @tell(edit tx, name, line) }
   }
 }

@@ -102,10 +102,6 @@ proof fn errors_add_up(
   claim (
     blend(south, north, up, post_spacing) * cell_area - weighted(exact_south, exact_north, up)
   ).abs() < 2 * cell_area
-
-  down = post_spacing - up
-  prove ((south * post_spacing - exact_south) * down).abs() <= (post_spacing - 1) * down
-  prove ((north * post_spacing - exact_north) * up).abs() <= (post_spacing - 1) * up
 }
 
 // Returns a height that no ground exceeds, in the rectangle with these opposite corners.

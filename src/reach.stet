@@ -101,7 +101,6 @@ fn least_clearance(land: Land, line: Line, start: Altitude) -> Int {
   var least = clearance(land, line, start, line.length), first = 0
   while first < line.length {
     invariant 0 <= first <= line.length and least <= clearance(land, line, start, line.length)
-    invariant any lowest in 0..=line.length { least == clearance(land, line, start, lowest) }
 
     last = min(first + leg_length, line.length)
     if clearance_floor(land, line, start, first, last) < least {

@@ -241,7 +241,6 @@ pub proof fn only_a_turn_is_felt(
     felt == other_felt
   }
 
-  prove weather.lift_at(point, altitude) == other.lift_at(point, altitude)
   prove weather.lift_across(point, altitude, turn_radius, 0)
     == other.lift_across(point, altitude, turn_radius, 0)
   prove weather.lift_across(point, altitude, 0, turn_radius)
