@@ -42,6 +42,13 @@ pub fn Flight.steer(edit self, order: Order) {
   @glider.steer(order)
 }
 
+spec fn passes_landmark(way: Line, land: Land, name: Text) -> Bool {
+  opaque
+  any landmark in land.landmarks {
+    landmark.name == name and way.passes_within(500, landmark.position)
+  }
+}
+
 // Flies for one tick in the air that's at the glider, and returns what happened.
 pub fn Flight.advance(edit self, land: Land, here: Air) -> List<Event> {
   claim @glider.energy() <= old @glider.energy() + here.lift * tick_seconds
@@ -55,10 +62,7 @@ pub fn Flight.advance(edit self, land: Land, here: Air) -> List<Event> {
   // A landmark is rounded just when some metre of the tick's way is within 500 m of it.
   claim every name: Text {
     way = Line(old @glider.position, @glider.position)
-    @rounded.has(name)
-      == ((old @rounded).has(name) or any landmark in land.landmarks {
-        landmark.name == name and way.passes_within(500, landmark.position)
-      })
+    @rounded.has(name) == ((old @rounded).has(name) or passes_landmark(way, land, name))
   }
 
   start = @glider.position
@@ -85,6 +89,10 @@ pub fn Flight.landmarks_left(self, land: Land) -> List<Landmark> {
 
 // The whole way counts, since a glider can be in and out of a landmark's circle within a tick.
 fn Flight.landmarks_passed(self, land: Land, way: Line) -> List<Text> {
+  claim every name: Text {
+    result.has(name) == (not @rounded.has(name) and passes_landmark(way, land, name))
+  }
+
   @landmarks_left(land)
     .filter(landmark => way.passes_within(landmark_radius, landmark.position))
     .map(landmark => landmark.name)
