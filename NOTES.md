@@ -19,8 +19,8 @@
 6. Nobody else can steer my glider or hold up the sky, however slow or rude their client is.
 
 ## Other rules
-- Landmarks are rounded in any order, by passing within 500 m. The other pilots hear of each one, and
-  of a completed tour.
+- Landmarks are rounded in any order, by passing within 500 m at any point of a tick's straight way.
+  The other pilots hear of each one, and of a completed tour.
 - A glider that meets the ground within 300 m of a field's middle has landed at that field. Anywhere
   else, it comes down in open country. Either way, the pilot can launch again at once.
 - `land` flies at the best glide, and ends the flight as soon as the glider is over the field,
@@ -34,5 +34,7 @@
 - A name is 1 to 16 letters, in either case, and is held only while its pilot is connected. Anything
   else in place of a name closes the connection. After that, a bad line is only refused.
 - A flight ends with its connection. `quit` sends its trace first.
-- The sky holds 500 connections. One is closed after a minute without a name, 30 minutes without
-  input, a minute without reading, or once it's 128 KB behind.
+- The sky holds 500 connections. One is closed after a minute without a name, whatever it sends
+  meanwhile, 30 minutes without input, a minute without reading, or once it's 128 KB behind.
+- Ticks keep to a timetable. Up to five late ones are played at once, and after a longer stall the
+  rest are dropped. There's no limit on how fast a pilot may send commands.
