@@ -63,6 +63,7 @@ pub fn new(seed: u64) -> SharedState<Club> {
 // Returns false if the name is taken.
 pub fn Club.join(edit self, edit tx: Tx, name: Str) -> Bool {
   claim result == not (old @pilots).has(name)
+  claim if result { @pilots.has(name) and @flight_of(name) is none }
   claim @has_only_changed(name, old self) and (result or identical(self, old self))
 
   if @pilots.has(name) { return false }
