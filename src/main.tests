@@ -167,6 +167,17 @@ test "a flight is followed by its trace, even if the pilot quits in the air" wit
   })
 }
 
+test "a pilot who's in the air at a shutdown gets the trace before the goodbye" with scenarios {
+  with_server(() => {
+    join("ann")
+    _ = send_until("ann", "launch\nfly n 500\n", "You're there")
+    send_sigterm()
+    farewell = receive("ann")
+    expect farewell.contains("You flew 500 m in 00:25, ")
+    expect farewell.ends_with("Landmarks rounded: none.\nThe airfield is closing. Goodbye.\n")
+  })
+}
+
 test "an overlong line doesn't end a flight" with scenarios {
   with_server(() => {
     join("ann")
