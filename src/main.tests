@@ -178,6 +178,26 @@ test "a pilot who's in the air at a shutdown gets the trace before the goodbye" 
   })
 }
 
+type Parting = quit | shutdown | silence
+
+// At this pace, half an hour of silence is just 30 ticks, and a glider is still up.
+test "however the server parts with a pilot, each tow has had one trace" with scenarios {
+  settings: List<Text> = ["--listen", "127.0.0.1:8090", "--tick", "1m", "--seed", "1"]
+  scenarios.run(main, settings: settings, () => {
+    join("ann")
+    var log = send("ann", each("", "launch\nland home\n"))
+    wait(2m)
+    log += send("ann", each("", "launch\n", "launch\nland ash\n", "launch\nfly ab"))
+    parting = each(Parting.all)
+    if parting is :shutdown { send_sigterm() }
+    if parting is :silence { wait(30m) }
+
+    log += send_until("ann", if parting is :quit { "\nquit\n" } else { "" }, "Goodbye.\n")
+    expect log.ends_with("Goodbye.\n")
+    expect log.count("Landmarks rounded: ") == log.count("The tow lets you go")
+  })
+}
+
 test "an overlong line doesn't end a flight" with scenarios {
   with_server(() => {
     join("ann")

@@ -31,7 +31,18 @@ fn main() {
 
   for pilot in pilots { await_text(pilot, "You land at kiln.") }
 
+  // Each of these flights ends with a trace: one when its client stops sending, as nc does at the
+  // end of its input, and the rest at the shutdown.
+  for pilot in pilots { pilot.add("launch\n".bytes) }
+  for pilot in pilots { await_text(pilot, "The tow lets you go") }
+  leaver = pilots.pop() else panic("the sky is empty")
+  Net.shutdown(leaver)
+  await_text(leaver, "Landmarks rounded")
+
   if exec.stop(server, :term, 10s) is not :exited(0) { panic("the server didn't stop cleanly") }
+  for pilot in pilots {
+    await_text(pilot, "Landmarks rounded: none.\nThe airfield is closing.")
+  }
 }
 
 fn await_text(pilot: net.Conn, wanted: Str) {
