@@ -185,3 +185,11 @@ pub fn Club.take_outbox(edit self, name: Str) -> Outbox {
 
   replace(edit @pilots.at_to_edit(name).outbox, Outbox())
 }
+
+// Takes all that's left to send to a pilot whose connection is ending, down to the flight's trace.
+pub fn Club.take_last_outbox(edit self, name: Str) -> Outbox {
+  claim @has_only_changed(name, old self)
+
+  @pilots.at_to_edit(name).send_trace()
+  @take_outbox(name)
+}

@@ -198,6 +198,19 @@ test "however the server parts with a pilot, each tow has had one trace" with sc
   })
 }
 
+// With about 37 maps unread, the connection has no room for a trace.
+test "a shutdown doesn't wait long to send a trace to a client that isn't reading" with scenarios {
+  with_server(() => {
+    join("ann")
+    _ = write_bytes("ann", "every 60\nlaunch\n" + "map\n".repeat(each(34..44)), 0s)
+    wait(2s)
+    since = checkpoint()
+    send_sigterm()
+    expect since.exit_codes() == [0]
+    expect checkpoint().at - since.at <= 4000
+  })
+}
+
 test "an overlong line doesn't end a flight" with scenarios {
   with_server(() => {
     join("ann")

@@ -52,12 +52,17 @@ pub fn Pilot.obey(edit self, request: Command, weather: Weather, traffic: [Sight
     :map => @view(traffic).map(valley, weather)
     :help => command.help
     :quit => {
-      if @flight is some(flight) { @outbox.add(report.flight_trace(valley, flight)) }
+      @send_trace()
       return @outbox.close()
     }
   }
 
   @outbox.add(reply)
+}
+
+// A flight that's cut short has its trace too.
+pub fn Pilot.send_trace(edit self) {
+  if @flight is some(flight) { @outbox.add(report.flight_trace(valley, flight)) }
 }
 
 fn Pilot.view(self, traffic: [Sighting]) -> View {

@@ -17,6 +17,9 @@ const time_to_give_name = 1m
 // A pilot may be silent for a whole glide, or while waiting for a friend.
 const pilot_idle_timeout = 30m
 
+// A shutdown waits for this, so it's short.
+const time_to_send_trace = 2s
+
 pub const options: listener.Options = listener.Options {
   max_connections: max_pilots,
   files_per_connection: 0,
@@ -36,10 +39,27 @@ pub fn handle_connection(edit connection: listener.Connection) {
   // A connection only commands, and only hears, the pilot that it signed in.
   claim before club.Club.obey(name: pilot) { club.Club.join(name: pilot) returned true }
   claim before club.Club.take_outbox(name: pilot) { club.Club.join(name: pilot) returned true }
+  claim before club.Club.take_last_outbox(name: pilot) { club.Club.join(name: pilot) returned true }
 
   member = sign_in(edit connection) else return
-  name = member.name
   connection.idle_timeout = pilot_idle_timeout
+  serve_pilot(edit connection, member.name) catch reason {
+    // After these, the client may still be reading.
+    if reason is :idle | :draining | :closed {
+      tasks.uncanceled(time_to_send_trace, () => send_last_outbox(edit connection, member.name))
+    }
+
+    fail reason
+  }
+}
+
+fn send_last_outbox(edit connection: listener.Connection, name: Str) {
+  connection.send(shared_state.change(SharedClub, (state, _) => state.take_last_outbox(name)).text)
+  connection.flush()
+  connection.mark_idle()
+}
+
+fn serve_pilot(edit connection: listener.Connection, name: Str) {
   loop {
     outbox = shared_state.change(SharedClub, (state, _) => state.take_outbox(name))
     connection.send(outbox.text)
