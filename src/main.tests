@@ -296,6 +296,28 @@ test "a client without a name loses its seat after a minute, whatever it sends" 
   })
 }
 
+// Then the next client takes the last seat.
+fn with_one_seat_left(scenario: fn()) {
+  scenarios.run(main, settings: ["--listen", "127.0.0.1:8090", "--tick", "1m"], () => {
+    join("ann")
+    for index in 0..498 {
+      join("p{Char(u8('a' + index / 26))}{Char(u8('a' + index % 26))}")
+    }
+
+    scenario()
+  })
+}
+
+test "a client without a name can't keep its seat by leaving the refusals unread" with scenarios {
+  with_one_seat_left(() => {
+    expect receive("nameless") == greeting
+    wait(50s)
+    _ = write_bytes("nameless", "ann\n".repeat(5000), 0s)
+    wait(15s)
+    join("bob")
+  })
+}
+
 test "a pilot who gives a name at the last moment keeps the seat" with scenarios {
   with_server(() => {
     expect receive("ann") == greeting
