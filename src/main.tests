@@ -318,6 +318,23 @@ test "a client without a name can't keep its seat by leaving the refusals unread
   })
 }
 
+test "whatever a client without a name sends or reads, its seat is free after a minute"
+    with scenarios {
+  set_time_limit(120s)
+  with_one_seat_left(() => {
+    expect receive("nameless") == greeting
+    start = Clock.monotonic()
+    wait(each(10s, 55s))
+    stalling = "ann\n".repeat(each(1, 5000)) + each("", "b")
+    time_spent_reading = each(0s, 1s)
+    _ = write_bytes("nameless", stalling, time_spent_reading)
+    expect send("early", "").contains("The sky is full.")
+
+    wait(start + 62s - Clock.monotonic())
+    join("bob")
+  })
+}
+
 test "a pilot who gives a name at the last moment keeps the seat" with scenarios {
   with_server(() => {
     expect receive("ann") == greeting
