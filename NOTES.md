@@ -35,7 +35,7 @@
   else in place of a name closes the connection. After that, a bad line is only refused.
 - A flight ends with its connection. Its trace is sent first, after `quit`, the end of the client's
   input, a long silence or a shutdown. A client that has stopped reading gets none.
-- The sky holds 500 connections. One is closed after a minute without a name, whatever it sends
+- The sky holds 500 connections. One is closed after a minute without a name, whatever it does
   meanwhile, 30 minutes without input, a minute without reading, or once it's 128 KB behind.
 - Ticks keep to a timetable. Up to five late ones are played at once, and after a longer stall the
   rest are dropped. There's no limit on how fast a pilot may send commands.

@@ -11,7 +11,8 @@ const max_pilots = 500
 const max_line_size = 256
 const max_name_size = 16
 
-// This is for all of a client's tries together, so it can't hold a seat by stalling.
+// This is for all of a client's tries and our replies together, so it can't hold a seat by
+// stalling.
 const time_to_give_name = 1m
 
 // A pilot may be silent for a whole glide, or while waiting for a friend.
@@ -41,7 +42,7 @@ pub fn handle_connection(edit connection: listener.Connection) {
   claim before club.Club.take_outbox(name: pilot) { club.Club.join(name: pilot) returned true }
   claim before club.Club.take_last_outbox(name: pilot) { club.Club.join(name: pilot) returned true }
 
-  member = sign_in(edit connection) else return
+  member = tasks.limit_waits(time_to_give_name, () => sign_in(edit connection)) else return
   connection.idle_timeout = pilot_idle_timeout
   serve_pilot(edit connection, member.name) catch reason {
     // After these, the client may still be reading.
@@ -95,12 +96,9 @@ fn read_line_or_output(edit connection: listener.Connection, name: Str) -> List<
 // A line that isn't a name ends the connection, since the client may speak some other protocol.
 fn sign_in(edit connection: listener.Connection) -> Member? {
   connection.send("Circling With Storks. What's your name, pilot?\n")
-  deadline = Clock.monotonic() + time_to_give_name
   loop {
     connection.mark_idle()
-    line =
-      tasks.limit_waits(deadline - Clock.monotonic(), () => connection.read_line(max_line_size))
-    name = parse_name(line) else {
+    name = parse_name(connection.read_line(max_line_size)) else {
       connection.send("A name is 1 to {max_name_size} letters, from a to z. Goodbye.\n")
       return none
     }
