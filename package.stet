@@ -3,3 +3,7 @@ stet 55 sha384:26ddffcae810c9e652173bd82c143449b901fbec22662ef3d37be99e9c436ea6b
 // All that this program may access. If its code needs more, stet check says what to add.
 limits src/main.stet
   may listen on $--listen
+
+// This folder can't import the rest of the program, so a stork can't look up the valley's fields.
+// A proof wouldn't notice that, since the valley is a constant.
+folder src/nature trusted

@@ -1,6 +1,6 @@
 // Draws the land in characters, with north at the top.
-import ./geometry { Point, world_size }
-import ./land { Elevation, Land, metre }
+import ./nature/geometry { Point, world_size }
+import ./nature/land { Elevation, Land, metre }
 
 // A character is about twice as tall as it's wide.
 const columns = 48

@@ -4,10 +4,10 @@ import shared_state { SharedState, Table, Tx, Visitor }
 import tasks
 import ./command { Command }
 import ./flight { Flight }
+import ./nature/sky { Sky }
 import ./outbox { Outbox }
 import ./pilot { Pilot, is_a_tick_of_flight }
 import ./sighting { Sighting }
-import ./sky { Sky }
 import ./valley { valley }
 
 const output_added = tasks.Notify.new()

@@ -1,5 +1,5 @@
 // These fly whole tours with a robot, which knows only the lines that a player is sent.
-import ./geometry { Compass, Offset, offset_toward }
+import ./nature/geometry { Compass, Offset, offset_toward }
 
 fn Club.type_line(edit self, name: Str, line: Str) -> Text {
   var tx = Tx.for_test()
@@ -120,4 +120,18 @@ test "the other pilots hear how a tour is going" {
   expect news.size == 4
   expect news[..3] == ["rounded the abbey.", "rounded the castle.", "rounded the windmill."]
   expect news[3].starts_with("completed the tour in ")
+}
+
+test "most circling storks are in rising air, and some aren't" {
+  var sky = Sky(valley, u64(each(1..4))), circling = 0, rising = 0
+  for _ in 0..600 {
+    sky.advance(valley, [])
+    for bird in sky.storks.filter(any_bird => any_bird.is_circling()) {
+      circling += 1
+      if sky.weather.air_at(bird.position, bird.altitude).lift > 0 { rising += 1 }
+    }
+  }
+
+  expect circling / 600 >= sky.storks.size / 4
+  expect 60 <= rising * 100 / circling <= 95
 }

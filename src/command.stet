@@ -1,5 +1,5 @@
 // What a pilot can type.
-import ./geometry { Bearing, Compass, Distance, world_size }
+import ./nature/geometry { Bearing, Compass, Distance, world_size }
 
 pub type ReadingInterval = Int where 1 <= it <= 60  // In ticks.
 

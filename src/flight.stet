@@ -1,8 +1,8 @@
 // One flight, from the end of the tow to the ground, and how much of the tour it has made.
-import ./air { Air, tick_seconds }
-import ./geometry { Line }
 import ./glider { Glider, Order }
-import ./land { Field, Land, Landmark, metre }
+import ./nature/air { Air, tick_seconds }
+import ./nature/geometry { Line }
+import ./nature/land { Field, Land, Landmark, metre }
 import ./track { Fix, Track }
 
 const tow_height = 700 * metre

@@ -1,5 +1,5 @@
-import ./air { Wind }
-import ./geometry { Point }
+import ./nature/air { Wind }
+import ./nature/geometry { Point }
 
 const airfield = Field {
   name: "ash",

@@ -1,7 +1,7 @@
 // How a glider flies. Only this module can change a glider's height or speed.
-import ./air { Air, Altitude, Lift, Wind, tick_seconds }
-import ./geometry { Distance, Line, Point }
-import ./land { Land, metre }
+import ./nature/air { Air, Altitude, Lift, Wind, tick_seconds }
+import ./nature/geometry { Distance, Line, Point }
+import ./nature/land { Land, metre }
 
 // Speed is in metres a second, and sink in millimetres a second.
 pub table Pace | speed: Int | sink: Int {

@@ -9,10 +9,10 @@ import tasks
 import server/listener
 import ./club { SharedClub }
 import ./metronome { Metronome }
+import ./nature/sky
+import ./nature/weather { Weather }
 import ./pilot { Pilot }
-import ./sky
 import ./talk
-import ./weather { Weather }
 
 // The air is only ever felt where a glider or a stork is.
 claim never uses Weather.air_at except [Pilot.air_felt, sky.sensed_by]

@@ -1,17 +1,17 @@
 // One pilot's seat: what each command does, and what the pilot is told as the flight goes on.
 part pilot_proofs
 
-import ./air { Air }
 import ./command { Command, InFlight, ReadingInterval }
 import ./flight { Flight }
 import ./glider { Order }
+import ./nature/air { Air }
+import ./nature/weather { Weather, only_a_turn_is_felt }
 import ./outbox { Outbox }
 import ./reach { reachable_fields }
 import ./report
 import ./sighting { Sighting }
 import ./valley { home, valley }
 import ./view { View }
-import ./weather { Weather, only_a_turn_is_felt }
 
 const briefing_interval = 15  // In ticks.
 const sightings_in_briefing = 4

@@ -1,6 +1,6 @@
 import random
-import ./air { tick_seconds }
-import ./geometry { Bearing, Distance }
+import ./nature/air { tick_seconds }
+import ./nature/geometry { Bearing, Distance }
 
 type Wait = Int where 0 <= it <= 40
 type Place = Int where 0 <= it < 25

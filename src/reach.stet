@@ -1,8 +1,8 @@
 // Which fields a glider can get to in still air.
-import ./air { Air, Altitude }
-import ./geometry { Distance, Line, Point }
 import ./glider { Glider, glide_slope }
-import ./land { Field, Land, metre }
+import ./nature/air { Air, Altitude }
+import ./nature/geometry { Distance, Line, Point }
+import ./nature/land { Field, Land, metre }
 
 const leg_length = 400
 

@@ -1,9 +1,9 @@
 // Puts a flight's instruments and events into words.
-import ./air { Air }
 import ./flight { Event, Flight, Landing }
-import ./geometry { nearest_compass }
 import ./glider { Glider, Order }
-import ./land { Land }
+import ./nature/air { Air }
+import ./nature/geometry { nearest_compass }
+import ./nature/land { Land }
 import ./reach { Reachable }
 import ./units
 

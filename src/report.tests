@@ -1,5 +1,5 @@
-import ./geometry { Point }
-import ./land { metre }
+import ./nature/geometry { Point }
+import ./nature/land { metre }
 import ./reach { reachable_fields }
 import ./valley { valley }
 

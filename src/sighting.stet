@@ -1,8 +1,8 @@
 // What can be seen of the others in the sky. A sighting says nothing of the air that they're in.
-import ./air { Altitude }
-import ./geometry { Point }
 import ./glider { Glider }
-import ./stork { Stork }
+import ./nature/air { Altitude }
+import ./nature/geometry { Point }
+import ./nature/stork { Stork }
 
 pub const visibility = 5000
 

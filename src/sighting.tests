@@ -1,6 +1,6 @@
 import random
-import ./air { Air }
-import ./stork { Senses }
+import ./nature/air { Air }
+import ./nature/stork { Senses }
 
 fn east_by(metres: Int) -> Point { Point { east: 1000 + metres, north: 12_000 } }
 

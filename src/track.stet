@@ -1,8 +1,8 @@
 // The record of where a flight went, and its two pictures.
-import ./air { Altitude, cloud_base }
 import ./chart { Chart, Symbol }
-import ./geometry { Line, Point }
-import ./land { Land, metre }
+import ./nature/air { Altitude, cloud_base }
+import ./nature/geometry { Line, Point }
+import ./nature/land { Land, metre }
 
 // A flight can last for ever, so a long one keeps every second fix, and then every fourth.
 const max_fixes = 512

@@ -1,6 +1,6 @@
 // How numbers are written for pilots.
-import ./geometry { Bearing, Point, nearest_compass }
-import ./land { metre }
+import ./nature/geometry { Bearing, Point, nearest_compass }
+import ./nature/land { metre }
 
 pub fn height(millimetres: Int) -> Text { "{millimetres / metre} m" }
 

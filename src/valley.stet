@@ -1,6 +1,6 @@
 // The one piece of country that everybody flies over.
-import ./geometry { Point }
-import ./land { Crop, Elevation, Field, Land, Landmark, metre }
+import ./nature/geometry { Point }
+import ./nature/land { Crop, Elevation, Field, Land, Landmark, metre }
 
 // Every flight begins here, and a tour ends here.
 pub const home = field("home", 9.0, 8.4, :meadow)

@@ -1,11 +1,11 @@
 // Puts what a pilot can see into words.
-import ./air { Altitude, Wind, tick_seconds }
 import ./chart { Chart }
-import ./geometry { Offset, Point, nearest_compass }
-import ./land { Land, metre }
+import ./nature/air { Altitude, Wind, tick_seconds }
+import ./nature/geometry { Offset, Point, nearest_compass }
+import ./nature/land { Land, metre }
+import ./nature/weather { Weather }
 import ./sighting { Sighting }
 import ./units
-import ./weather { Weather }
 
 // The view from the cockpit, or from the ground at home.
 pub data View { position: Point, altitude: Altitude, sightings: List<Sighting> }

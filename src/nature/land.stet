@@ -1,4 +1,6 @@
 // The ground, and the named places on it. Nothing here is hidden from pilots.
+pub module
+
 import ./geometry { Line, Point, blend, world_size }
 
 // Heights are in millimetres above the sea, so that a glide loses a whole number for each metre.

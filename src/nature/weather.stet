@@ -1,5 +1,7 @@
 // The hidden map: which fields are releasing warm air, and where it goes. Other modules can only
 // feel the air at a spot, and see the clouds' shadows.
+pub module
+
 import random { Rng }
 import ./air { Air, Altitude, Drift, Lift, Wind, cloud_base, max_drift }
 import ./geometry { Offset, Point, world_size }

@@ -1,5 +1,6 @@
-// How a stork looks for lift. All that it knows of the world comes in its Senses, so this module
-// mustn't import the weather or the fields.
+// How a stork looks for lift. All that it knows of the world comes in its Senses.
+pub module
+
 import random { Rng }
 import ./air { Air, Altitude, tick_seconds }
 import ./geometry { Bearing, Offset, Point, offset_toward, world_size }

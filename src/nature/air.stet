@@ -1,4 +1,6 @@
 // The air at one spot, which is all that a glider or a stork can feel of the weather.
+pub module
+
 import ./geometry { Bearing, Offset }
 import ./land { metre }
 

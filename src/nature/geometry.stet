@@ -1,4 +1,5 @@
 // Places, directions and straight lines on the map, in whole metres.
+pub module
 
 pub const world_size = 24_000
 

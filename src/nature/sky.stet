@@ -1,4 +1,6 @@
 // Everything up there that no pilot controls.
+pub module
+
 import random
 import ./geometry { Point, world_size }
 import ./land { Land, metre }
