@@ -39,7 +39,13 @@ pub fn Glider.new(position: Point, altitude: Altitude) -> Glider { Glider { posi
 pub fn Glider.energy(self) -> Int { @altitude + @pace.speed_height() }
 
 // The altitude that it would have once it had settled at its best glide.
-pub fn Glider.gliding_altitude(self) -> Altitude { @energy() - Pace.best_glide.speed_height() }
+pub fn Glider.gliding_altitude(self) -> Altitude {
+  // By physics, to within a millimetre: it gains the drop in its speed squared, over 2 * 9.81.
+  claim ((result - @altitude) * 1962 - (@pace.speed * @pace.speed - 24 * 24) * 100 * metre).abs()
+    < 1962
+
+  @energy() - Pace.best_glide.speed_height()
+}
 
 // Whether both are at the same place, height and speed, and so have the same energy.
 pub spec fn Glider.is_where(self, other: Glider) -> Bool {

@@ -62,6 +62,8 @@ pub fn Point.distance_to(self, other: Point) -> Distance {
 }
 
 pub fn Point.is_within(self, radius: Distance, other: Point) -> Bool {
+  // Other claims say "within" by calling this, so it's tied to the length of the line between.
+  claim result == (Line(self, other).length <= radius)
   claim if result {
     (other.east - @east).abs() <= radius and (other.north - @north).abs() <= radius
   }

@@ -57,6 +57,11 @@ pub fn Stork.after(self, senses: Senses) -> Stork {
       or (@plan is :joining(spot) and @position.is_within(stride, spot))
   }
 
+  // Whatever those limits are set to, a circle begun in dead air is within 100 m of that spot.
+  claim if result.is_circling() and not @is_circling() and senses.air.lift == 0 {
+    @plan is :joining(spot) and @position.is_within(100, spot)
+  }
+
   claim if result.plan is :joining(spot) { @plan == :joining(spot) or senses.circlers.has(spot) }
 
   var next = copy self

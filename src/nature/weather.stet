@@ -177,6 +177,13 @@ pub fn Weather.advance(edit self) {
     }
   }
 
+  // Whatever the rate is set to, it's at least a third of a metre a second in each tick.
+  claim every at, thermal in @thermals {
+    if @is_shaded(thermal.source) {
+      thermal.strength <= max((old @thermals)[at].strength - metre / 3, 0)
+    }
+  }
+
   // A column stays on its field, and only grows if that field is warm and in the sun.
   claim every at, thermal in @thermals {
     before = (old @thermals)[at]
