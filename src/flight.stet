@@ -54,15 +54,21 @@ pub fn Flight.advance(edit self, land: Land, here: Air) -> List<Event> {
   claim @glider.energy() <= old @glider.energy() + here.lift * tick_seconds
   claim @ticks == old @ticks + 1
 
-  // Unless the flight has ended, the glider is above the ground, and has paid for the tick.
+  // Unless the flight has ended, the glider has cleared the ground, and has paid for the tick.
   claim result.any(event => event is :ended(_))
     or (@glider.altitude > land.ground(@glider.position)
-      and @glider.has_paid_since(old @glider, here.lift))
+      and @glider.has_paid_since(old @glider, here.lift)
+      and @glider.has_cleared_the_way_since(old @glider, land, here))
 
   // A landmark is rounded just when some metre of the tick's way is within 500 m of it.
   claim every name: Text {
     way = Line(old @glider.position, @glider.position)
     @rounded.has(name) == ((old @rounded).has(name) or passes_landmark(way, land, name))
+  }
+
+  // The landing that's announced completes the tour just when the whole of it has been flown.
+  claim every event in result {
+    if event is :ended(landing) { @is_judged_fairly(land, landing) }
   }
 
   start = @glider.position
@@ -99,10 +105,14 @@ fn Flight.landmarks_passed(self, land: Land, way: Line) -> List<Text> {
 }
 
 // A tour rounds every landmark, in any order, and ends where it began.
-fn Flight.landing(self, land: Land) -> Landing {
-  claim result.completes_tour
-    == (result.field == @airfield.name
+spec fn Flight.is_judged_fairly(self, land: Land, landing: Landing) -> Bool {
+  landing.completes_tour
+    == (landing.field == @airfield.name
       and every landmark in land.landmarks { @rounded.has(landmark.name) })
+}
+
+fn Flight.landing(self, land: Land) -> Landing {
+  claim @is_judged_fairly(land, result)
 
   field = land.field_at(@glider.position)?.name
   Landing { field, completes_tour: field == @airfield.name and @landmarks_left(land).is_empty() }

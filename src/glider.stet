@@ -87,7 +87,7 @@ pub fn Glider.steer(edit self, order: Order) {
 
 // Whether it got here along its course, or else with the wind, above the ground all the way. On a
 // course, it climbs or sinks evenly through the tick.
-spec fn Glider.has_cleared_the_way_since(self, before: Glider, land: Land, here: Air) -> Bool {
+pub spec fn Glider.has_cleared_the_way_since(self, before: Glider, land: Land, here: Air) -> Bool {
   course = before.course else {
     drift = Line(before.position, before.position.moved(here.wind.drift()))
     return @position == drift.to

@@ -103,12 +103,13 @@ fn carry_out(edit flight: Flight, action: InFlight) -> Text {
   report.order(valley, flight.glider, order)
 }
 
-// The rule for a tick that a glider stays up: it ends above the ground, and has gained only from
-// the air that was at its position.
+// The rule for a tick that a glider stays up: it clears the ground all the way, and has gained only
+// from the air that was at its position.
 pub spec fn is_a_tick_of_flight(before: Flight, after: Flight, weather: Weather) -> Bool {
   here = weather.air_at(before.glider.position, before.glider.altitude)
   after.ticks == before.ticks + 1
     and after.glider.altitude > valley.ground(after.glider.position)
+    and after.glider.has_cleared_the_way_since(before.glider, valley, here)
     and after.glider.has_paid_since(before.glider, here.lift)
 }
 
