@@ -7,7 +7,7 @@ import ./glider { Order }
 import ./nature/air { Air }
 import ./nature/weather { Weather, only_a_turn_is_felt }
 import ./outbox { Outbox }
-import ./reach { reachable_fields }
+import ./reach { are_fields_in_reach, reachable_fields }
 import ./report
 import ./sighting { Sighting }
 import ./valley { home, valley }
@@ -85,6 +85,9 @@ fn carry_out(edit flight: Flight, action: InFlight) -> Text {
   claim flight.glider.is_where(old flight.glider)
   claim flight.ticks == old flight.ticks and flight.rounded == old flight.rounded
 
+  // The list that's shown is this glider's own.
+  claim before report.fields(_, shown) { are_fields_in_reach(shown, valley, (old flight).glider) }
+
   order: Order = match action {
     :fly_toward(bearing, distance) => :fly_to(flight.glider.position.toward(bearing, distance))
     :fly_to(place) =>
@@ -149,6 +152,10 @@ pub fn Pilot.brief(edit self, weather: Weather, traffic: [Sighting]) {
 }
 
 fn Pilot.read_instruments(edit self, here: Air, traffic: [Sighting]) {
+  claim before report.nearest_fields(shown) {
+    old @flight is some(own) and are_fields_in_reach(shown, valley, own.glider)
+  }
+
   flight = @flight else return
   if flight.ticks % @reading_interval == 0 { @outbox.add(report.reading(valley, flight, here)) }
 

@@ -35,12 +35,17 @@ pub spec fn is_least_height(spare: Int, land: Land, glider: Glider, to: Point) -
     }
 }
 
+// Whether these are all the fields that this glider can reach, and no others.
+pub spec fn are_fields_in_reach(shown: [Reachable], land: Land, glider: Glider) -> Bool {
+  (every listed in shown { glide_clears(land, glider, listed.field.position) })
+    and every field in land.fields {
+      if glide_clears(land, glider, field.position) { shown.any(listed => listed.field == field) }
+    }
+}
+
 // Nearest first.
 pub fn reachable_fields(land: Land, glider: Glider) -> List<Reachable> {
-  claim every listed in result { glide_clears(land, glider, listed.field.position) }
-  claim every field in land.fields {
-    if glide_clears(land, glider, field.position) { result.any(listed => listed.field == field) }
-  }
+  claim are_fields_in_reach(result, land, glider)
 
   // What's shown beside each field is true.
   claim every listed in result {
@@ -52,12 +57,17 @@ pub fn reachable_fields(land: Land, glider: Glider) -> List<Reachable> {
   claim every at in 1..result.size { result[at - 1].distance <= result[at].distance }
 
   var found = List<Reachable>()
-  for field in land.fields {
+  for at, field in land.fields {
+    invariant every done in land.fields[..at] {
+      if glide_clears(land, glider, done.position) { found.any(listed => listed.field == done) }
+    }
+
     if height_to_spare(land, glider, field.position) is some(spare) {
       found.push(Reachable { field, distance: glider.position.distance_to(field.position), spare })
     }
   }
 
+  prove are_fields_in_reach(found, land, glider)
   found.sort_by(listed => listed.distance)
   found
 }
