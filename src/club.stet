@@ -4,6 +4,7 @@ import shared_state { SharedState, Table, Tx, Visitor }
 import tasks
 import ./command { Command }
 import ./flight { Flight }
+import ./nature/geometry { Point }
 import ./nature/sky { Sky }
 import ./outbox { Outbox }
 import ./pilot { Pilot, is_a_tick_of_flight }
@@ -45,6 +46,14 @@ spec fn Club.has_same_flights(self, earlier: Club) -> Bool {
 spec fn Club.has_flown(self, name: Str, earlier: Club) -> Bool {
   after = @flight_of(name) else return true
   earlier.flight_of(name) is some(before) and is_a_tick_of_flight(before, after, @sky.weather)
+}
+
+spec fn Club.has_glider_circling_at(self, spot: Point) -> Bool {
+  any name: Text {
+    @flight_of(name) is some(flight)
+      and flight.glider.pace is :circling
+      and flight.glider.position == spot
+  }
 }
 
 // Whether the sky, and every pilot but this one, are just as they were.
@@ -90,6 +99,11 @@ pub fn Club.obey(edit self, edit tx: Tx, name: Str, request: Command) {
 pub fn Club.advance(edit self, edit tx: Tx) {
   claim every name: Text { @has_flown(name, old self) }
   claim Sky.advance.calls.size == 1
+
+  // The storks are only shown gliders that really are circling.
+  claim before Sky.advance(circling_gliders: spots) {
+    every spot in spots { (old self).has_glider_circling_at(spot) }
+  }
 
   flying = @pilots_in_the_air()
   circling = @gliders().filter(seen => seen.is_circling).map(seen => seen.position)

@@ -95,6 +95,10 @@ fn read_line_or_output(edit connection: listener.Connection, name: Str) -> List<
 
 // A line that isn't a name ends the connection, since the client may speak some other protocol.
 fn sign_in(edit connection: listener.Connection) -> Member? {
+  // Asking for a name that's taken doesn't sign its holder out.
+  claim if succeeds { club.Club.leave never called }
+  claim if succeeds and result is some(member) { club.Club.join(name: member.name) returned true }
+
   connection.send("Circling With Storks. What's your name, pilot?\n")
   loop {
     connection.mark_idle()
