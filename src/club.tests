@@ -135,3 +135,11 @@ test "most circling storks are in rising air, and some aren't" {
   expect circling / 600 >= sky.storks.size / 4
   expect 60 <= rising * 100 / circling <= 95
 }
+
+test "storks stay above the hills" {
+  var sky = Sky(valley, u64(each(1..4)))
+  for _ in 0..600 {
+    sky.advance(valley, [])
+    expect sky.storks.all(bird => bird.altitude > valley.ground(bird.position))
+  }
+}
