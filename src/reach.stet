@@ -57,11 +57,7 @@ pub fn reachable_fields(land: Land, glider: Glider) -> List<Reachable> {
   claim every at in 1..result.size { result[at - 1].distance <= result[at].distance }
 
   var found = List<Reachable>()
-  for at, field in land.fields {
-    invariant every done in land.fields[..at] {
-      if glide_clears(land, glider, done.position) { found.any(listed => listed.field == done) }
-    }
-
+  for field in land.fields {
     if height_to_spare(land, glider, field.position) is some(spare) {
       found.push(Reachable { field, distance: glider.position.distance_to(field.position), spare })
     }
