@@ -1,5 +1,5 @@
-// The state that all connections share. A change runs on a draft, so if it panics, the state stays
-// as it was and the other pilots carry on.
+// The state that all connections share. A change runs on a draft, so if a command panics, the state
+// stays as it was and the other pilots carry on. A panic in a tick ends the server.
 import shared_state { SharedState, Table, Tx, Visitor }
 import tasks
 import ./command { Command }
