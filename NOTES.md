@@ -1,21 +1,11 @@
 # Notes
 
 ## Open questions
-- **Should the list of reachable fields allow for the wind?** SPEC.md says "a still-air glide", so it
-  doesn't, and a headwind can leave a pilot short of a listed field. Each field is shown with the
-  height to spare, for the pilot to judge.
-- **Does a launch count as gaining energy?** A flight is taken to begin where the tow ends, and there
-  is no tow for a glider that's in the air.
-- **Should anything outlast a connection?** SPEC.md names no accounts or records, so nothing does.
-- **Should a pilot's commands be rationed?** SPEC.md sets no limit, so there's none. One client can keep
-  a core busy, and make a shutdown take most of its 4 s. The sky keeps time, but 498 such clients
-  delay each of another pilot's replies by 0.1 to 0.5 s. A ration would end that, and would also slow
-  a robot that plays at a fast `--tick`.
-- **Should the list of reachable fields follow `fast`?** It's always for the best glide, which `land`
-  selects. A pilot who flies fast toward a listed field can fall short of it.
+None.
 
 ## Rules that must always hold
-1. My glider gains energy only from rising air. No command or change of speed gives me any.
+1. My glider gains energy only from rising air. No command or change of speed gives me any. A flight
+   begins where its tow ends, so the tow isn't a gain.
 2. A field is listed as reachable only if a still-air glide clears all the ground on the way. If I
    `land` at it in still air, and don't then steer or speed up, I get there.
 3. Storks know only what they feel and see. They can't read the map of the rising air, and nor can I.
@@ -23,10 +13,37 @@
    shadow.
 5. Nobody flies through a hill.
 6. Nobody else can steer my glider or hold up the sky, however slow or rude their client is.
+7. I complete a task only by rounding all its turnpoints, in an order that it allows, and landing at
+   home, all in one flight.
+8. Every row is a result that was really flown under that name on that task. A board is always in
+   order, and has no name twice.
+9. Nothing that anyone does worsens my result on a board, and it leaves only when 20 others rank
+   ahead of it.
 
 ## Other rules
-- Landmarks are rounded in any order, by passing within 500 m at any point of a tick's straight way.
-  The other pilots hear of each one, and of a completed tour.
+- The lesson is barley, gorse and larch, and the ridge is nettle, windmill and clover, each in that
+  order. The tour is the abbey, the castle and the windmill, in any order. Plain `launch` always flies
+  the tour, an unknown task is refused, and a flight keeps its task.
+- A turnpoint is rounded by passing within 500 m of its middle at any point of a tick's straight way.
+  Out of turn, that counts for nothing. The other pilots hear of each one, and of a completed task.
+- Whatever the task, a trace ends with "Landmarks rounded:" and the turnpoints that counted.
+- Every flight that reaches the ground gets one result, on the line after its trace. A completed task
+  scores its time. Any other scores the task's length less the way to go, never below zero, halved in
+  open country, and only then rounded to the nearest 0.1 km.
+- The way to go is the shortest route in straight lines through the middles of the unrounded
+  turnpoints, in an order that the task allows, to the middle of home. A task's length is the way to
+  go at launch.
+- A task's board has the best 20 names, each with its best result: completions, fastest first, and
+  then distances as shown, longest first. Among equals the earlier landing leads, and within a tick
+  the names go alphabetically. Equalling your own result changes nothing, 0.0 km isn't entered, and a
+  row pushed past 20th is forgotten.
+- A pilot whose result is entered is told the place, and the others hear when a board has a new
+  leader. Both go by the board at the end of that tick, so nobody is told of a place or a lead that
+  another landing in the same tick took.
+- Only the boards outlast a connection, and they last until the server stops. Whoever signs in under
+  a name flies for its row.
+- The list of fields is for still air and the best glide, whatever the wind or `fast`.
+- Commands aren't rationed.
 - A glider that meets the ground within 300 m of a field's middle has landed at that field. Anywhere
   else, it comes down in open country. Either way, the pilot can launch again at once.
 - `land` slows to the best glide, and ends the flight as soon as the glider is over the field,
@@ -43,6 +60,8 @@
   else in place of a name closes the connection. After that, a bad line is only refused.
 - A flight ends with its connection. Its trace is sent first, after `quit`, the end of the client's
   input, a long silence or a shutdown. A client that has stopped reading gets none.
+- A flight that's cut short has no result, even if it would have landed while its last lines were
+  being sent. For a client that's too far behind, it's cut short from the moment that it's 128 KB behind.
 - The sky holds 500 connections. One is closed after a minute without a name, whatever it does
   meanwhile, 30 minutes without input, a minute without reading, or once it's 128 KB behind.
 - When the sky is full, a newcomer can take the seat of a client that hasn't yet given any name. Once
