@@ -14,9 +14,18 @@ pub type InFlight =
   | fields
   | tour
 
-pub type Command = launch | in_flight(InFlight) | every(ReadingInterval) | look | map | help | quit
+pub type Command =
+  | launch
+  | in_flight(InFlight)
+  | every(ReadingInterval)
+  | look
+  | map
+  | tasks
+  | help
+  | quit
 
 pub const help = """
+  tasks           the tasks, with their turnpoints and lengths
   launch          take a tow from the home field
   fly 270, fly w  glide on a bearing, or toward a point of the compass
   fly w 300       glide that many metres, and then circle
@@ -42,6 +51,7 @@ pub fn parse(line: [u8]) -> Command? {
     ["every", ticks] => :every(try ReadingInterval.of(try ticks.parse_digits(10)))
     ["look" | "l"] => :look
     ["map" | "m"] => :map
+    ["tasks"] => :tasks
     ["help" | "?"] => :help
     ["quit"] => :quit
     words => :in_flight(try parse_in_flight(words))

@@ -344,3 +344,19 @@ test "a pilot who gives a name at the last moment keeps the seat" with scenarios
     expect send("ann", "circle\n") == "Launch first.\n"
   })
 }
+
+const task_list = """
+  Tasks, each from home and back:
+    lesson 19.2 km: barley, gorse, larch, in that order
+    ridge  35.4 km: nettle, windmill, clover, in that order
+    tour   65.3 km: abbey, castle, windmill, in any order
+  """
+
+test "the tasks are listed, on the ground and in the air" with scenarios {
+  with_server(() => {
+    join("ann")
+    expect send("ann", "tasks\n") == "{task_list}\n"
+    _ = send_until("ann", "launch\ntasks\n", task_list)
+    _ = send_until("ann", "help\n", "tasks  ")
+  })
+}

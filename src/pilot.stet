@@ -10,7 +10,7 @@ import ./outbox { Outbox }
 import ./reach { are_fields_in_reach, reachable_fields }
 import ./report
 import ./sighting { Sighting }
-import ./valley { home, valley }
+import ./valley { all_tasks, home, valley }
 import ./view { View }
 
 const briefing_interval = 15  // In ticks.
@@ -50,6 +50,7 @@ pub fn Pilot.obey(edit self, request: Command, weather: Weather, traffic: [Sight
     }
     :look => @view(traffic).describe(weather)
     :map => @view(traffic).map(valley, weather)
+    :tasks => report.task_list(all_tasks, home.position)
     :help => command.help
     :quit => {
       @send_trace()

@@ -2,9 +2,10 @@
 import ./flight { Event, Flight, Landing }
 import ./glider { Glider, Order }
 import ./nature/air { Air }
-import ./nature/geometry { nearest_compass }
+import ./nature/geometry { Point, nearest_compass }
 import ./nature/land { Land }
 import ./reach { Reachable }
+import ./task { Task, in_tenths }
 import ./units
 
 // The climb is what the air gives less what the glider sinks, so a change of speed doesn't show.
@@ -47,6 +48,17 @@ pub fn nearest_fields(reachable: [Reachable]) -> Text {
     reachable.first_items(3).map(listed => "{listed.field.name} {units.distance(listed.distance)}")
   more = reachable.size - nearest.size
   "Fields in reach: {nearest.join(", ")}{if more > 0 { " and {more} more" } else { "" }}."
+}
+
+pub fn task_list(tasks: [Task], home: Point) -> Text {
+  rows = tasks.map(task => {
+    length = units.kilometres(in_tenths(task.length(home)))
+    turnpoints = task.turnpoints.map(turnpoint => turnpoint.name).join(", ")
+    rule = if task.is_ordered { "in that order" } else { "in any order" }
+    "  {task.name.pad_end(6)} {length}: {turnpoints}, {rule}"
+  })
+
+  "Tasks, each from home and back:\n{rows.join("\n")}"
 }
 
 pub fn launch(land: Land, flight: Flight) -> Text {

@@ -5,8 +5,10 @@ import ./nature/land { metre }
 pub fn height(millimetres: Int) -> Text { "{millimetres / metre} m" }
 
 pub fn distance(metres: Int) -> Text {
-  if metres < 1000 { "{metres} m" } else { "{tenths((metres + 50) / 100)} km" }
+  if metres < 1000 { "{metres} m" } else { kilometres((metres + 50) / 100) }
 }
+
+pub fn kilometres(in_tenths: Size) -> Text { "{tenths(in_tenths)} km" }
 
 pub fn climb(millimetres_a_second: Int) -> Text {
   rate = millimetres_a_second / 100

@@ -1,8 +1,9 @@
 // The one piece of country that everybody flies over.
 import ./nature/geometry { Point }
 import ./nature/land { Crop, Elevation, Field, Land, Landmark, metre }
+import ./task { Task, Turnpoint }
 
-// Every flight begins here, and a tour ends here.
+// Every flight begins here, and a task ends here.
 pub const home = field("home", 9.0, 8.4, :meadow)
 
 // The map shows a field by its first letter, so each has a different one.
@@ -56,6 +57,25 @@ const hills: List<Hill> = [
 ]
 
 pub const valley: Land = land.survey(fields, landmarks, point => elevation(point))
+
+pub const all_tasks: List<Task> = [
+  Task { name: "lesson", turnpoints: turnpoints(["barley", "gorse", "larch"]), is_ordered: true },
+  Task {
+    name: "ridge",
+    turnpoints: turnpoints(["nettle", "windmill", "clover"]),
+    is_ordered: true,
+  },
+  Task { name: "tour", turnpoints: turnpoints(["abbey", "castle", "windmill"]), is_ordered: false },
+]
+
+pub fn task_named(name: Str) -> read Task? { all_tasks.first_where(task => task.name == name) }
+
+fn turnpoints(names: [Str]) -> List<Turnpoint> {
+  names.map(name => Turnpoint {
+    name,
+    position: valley.place_named(name) else panic("no such place"),
+  })
+}
 
 fn elevation(point: Point) -> Elevation { valley_floor + hills.sum(hill => hill.height_at(point)) }
 
