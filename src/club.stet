@@ -18,7 +18,8 @@ const introduction = """
   Sunlit fields release columns of rising air that you can't see. Look for storks
   or gliders circling, and circle where your climb reading turns positive. The
   columns lean with the wind, so aim upwind of anyone who's above you.
-  Type launch to begin, or help for the commands.
+  New here? Type launch lesson for a short task, or tasks to see them all.
+  Type launch to begin the tour, or help for the commands.
   """
 
 pub shared port SharedClub = SharedState<Club>

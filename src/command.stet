@@ -15,7 +15,7 @@ pub type InFlight =
   | tour
 
 pub type Command =
-  | launch
+  | launch(task: Text)
   | in_flight(InFlight)
   | every(ReadingInterval)
   | look
@@ -26,7 +26,8 @@ pub type Command =
 
 pub const help = """
   tasks           the tasks, with their turnpoints and lengths
-  launch          take a tow from the home field
+  launch lesson   take a tow from the home field, to fly that task
+  launch          the same, to fly the tour
   fly 270, fly w  glide on a bearing, or toward a point of the compass
   fly w 300       glide that many metres, and then circle
   fly abbey       glide to a landmark or a field, and then circle
@@ -34,7 +35,7 @@ pub const help = """
   fast, slow      glide at 130 km/h (13 to 1), or at 86 km/h (20 to 1)
   land ash        glide to a field and land there
   fields (f)      every field that a still-air glide would reach
-  tour (t)        the way to each landmark that you have yet to round
+  tour (t)        the way to each turnpoint that you have yet to round
   look (l)        the sun, the wind, and every stork and glider in sight
   map (m)         the valley, its places and the clouds' shadows
   every 5         get a climb reading every 5 ticks (1 to 60)
@@ -47,7 +48,8 @@ const all_the_way = 2 * world_size
 pub fn parse(line: [u8]) -> Command? {
   text = (try line.utf8()).lower_ascii()
   match text.words().list() {
-    ["launch"] => :launch
+    ["launch"] => :launch("tour")
+    ["launch", task] => :launch(task)
     ["every", ticks] => :every(try ReadingInterval.of(try ticks.parse_digits(10)))
     ["look" | "l"] => :look
     ["map" | "m"] => :map
@@ -84,6 +86,8 @@ fn parse_bearing(word: Str) -> Bearing? {
 }
 
 expect parse(" MAP ") == :map
+expect parse("launch") == :launch("tour")
+expect parse("Launch Ridge") == :launch("ridge")
 expect parse("fly 047") == :in_flight(:fly_toward(47, 48_000))
 expect parse("fly 360") == :in_flight(:fly_toward(0, 48_000))
 expect parse("fly NW 300") == :in_flight(:fly_toward(315, 300))

@@ -1,35 +1,40 @@
-// One flight, from the end of the tow to the ground, and how much of the tour it has made.
+// One flight, from the end of the tow to the ground, and how much of its task it has made.
 import ./glider { Glider, Order }
 import ./nature/air { Air, tick_seconds }
 import ./nature/geometry { Line }
-import ./nature/land { Field, Land, Landmark, metre }
+import ./nature/land { Field, Land, metre }
+import ./task { Task, Turnpoint }
 import ./track { Fix, Track }
 
 const tow_height = 700 * metre
-const landmark_radius = 500
+const turnpoint_radius = 500
 
 // `field` is none in open country.
-pub data Landing { field: Text?, completes_tour: Bool = false }
+pub data Landing { field: Text?, completes_task: Bool = false }
 
-pub type Event = rounded(landmark: Text) | arrived | ended(Landing)
+pub type Event = rounded(turnpoint: Text) | arrived | ended(Landing)
 
 pub type Flight {
   pub readonly glider: Glider,
   airfield: Field,
+  pub readonly task: Task,
   pub readonly track: Track,
   pub readonly ticks: Size = 0,
-  pub readonly rounded: List<Text> = [],  // The landmarks' names, in the order they were reached.
+  pub readonly rounded: List<Text> = [],  // The turnpoints' names, in the order they were reached.
 }
+  claim every method { @task == old @task and @airfield == old @airfield }
 
-pub fn Flight.new(land: Land, airfield: Field) -> Flight {
+pub fn Flight.new(land: Land, airfield: Field, task: Task) -> Flight {
   claim result.glider.position == airfield.position
   claim result.glider.altitude == land.ground(airfield.position) + 700 * metre
   claim result.glider.pace is :circling and result.rounded.is_empty()
+  claim result.task == task and result.ticks == 0
 
   altitude = land.ground(airfield.position) + tow_height
   Flight {
     glider: Glider(airfield.position, altitude),
     airfield,
+    task,
     track: Track(Fix { position: airfield.position, altitude }),
   }
 }
@@ -42,10 +47,14 @@ pub fn Flight.steer(edit self, order: Order) {
   @glider.steer(order)
 }
 
-spec fn passes_landmark(way: Line, land: Land, name: Text) -> Bool {
+// If order matters, a turnpoint is in turn once all those before it have been rounded.
+spec fn Flight.passes_in_turn(self, way: Line, name: Text) -> Bool {
   opaque
-  any landmark in land.landmarks {
-    landmark.name == name and way.passes_within(500, landmark.position)
+  any at, turnpoint in @task.turnpoints {
+    turnpoint.name == name
+      and way.passes_within(500, turnpoint.position)
+      and (not @task.is_ordered
+        or every earlier in 0..at { @rounded.has(@task.turnpoints[earlier].name) })
   }
 }
 
@@ -60,15 +69,16 @@ pub fn Flight.advance(edit self, land: Land, here: Air) -> List<Event> {
       and @glider.has_paid_since(old @glider, here.lift)
       and @glider.has_cleared_the_way_since(old @glider, land, here))
 
-  // A landmark is rounded just when some metre of the tick's way is within 500 m of it.
+  // A turnpoint is rounded just when it's in turn, and some metre of the tick's way is within 500
+  // m.
   claim every name: Text {
     way = Line(old @glider.position, @glider.position)
-    @rounded.has(name) == ((old @rounded).has(name) or passes_landmark(way, land, name))
+    @rounded.has(name) == ((old @rounded).has(name) or (old self).passes_in_turn(way, name))
   }
 
-  // The landing that's announced completes the tour just when the whole of it has been flown.
+  // The landing that's announced completes the task just when the whole of it has been flown.
   claim every event in result {
-    if event is :ended(landing) { @is_judged_fairly(land, landing) }
+    if event is :ended(landing) { @is_judged_fairly(landing) }
   }
 
   start = @glider.position
@@ -77,7 +87,7 @@ pub fn Flight.advance(edit self, land: Land, here: Air) -> List<Event> {
   @track.record(@glider.position, @glider.altitude, @glider.energy() - energy_before)
   @ticks += 1
 
-  passed = @landmarks_passed(land, Line(start, @glider.position))
+  passed = @turnpoints_passed(Line(start, @glider.position))
   @rounded += passed
   var events: List<Event> = passed.map(name => :rounded(name))
   match progress {
@@ -89,31 +99,31 @@ pub fn Flight.advance(edit self, land: Land, here: Air) -> List<Event> {
   events
 }
 
-pub fn Flight.landmarks_left(self, land: Land) -> List<Landmark> {
-  land.landmarks.filter(landmark => not @rounded.has(landmark.name))
+pub fn Flight.turnpoints_left(self) -> List<Turnpoint> {
+  @task.turnpoints.filter(turnpoint => not @rounded.has(turnpoint.name))
 }
 
-// The whole way counts, since a glider can be in and out of a landmark's circle within a tick.
-fn Flight.landmarks_passed(self, land: Land, way: Line) -> List<Text> {
+// The whole way counts, since a glider can be in and out of a turnpoint's circle within a tick.
+fn Flight.turnpoints_passed(self, way: Line) -> List<Text> {
   claim every name: Text {
-    result.has(name) == (not @rounded.has(name) and passes_landmark(way, land, name))
+    result.has(name) == (not @rounded.has(name) and @passes_in_turn(way, name))
   }
 
-  @landmarks_left(land)
-    .filter(landmark => way.passes_within(landmark_radius, landmark.position))
-    .map(landmark => landmark.name)
+  @task.may_come_next(@turnpoints_left())
+    .filter(turnpoint => way.passes_within(turnpoint_radius, turnpoint.position))
+    .map(turnpoint => turnpoint.name)
 }
 
-// A tour rounds every landmark, in any order, and ends where it began.
-spec fn Flight.is_judged_fairly(self, land: Land, landing: Landing) -> Bool {
-  landing.completes_tour
+// A task is completed by rounding every turnpoint, and landing where the flight began.
+spec fn Flight.is_judged_fairly(self, landing: Landing) -> Bool {
+  landing.completes_task
     == (landing.field == @airfield.name
-      and every landmark in land.landmarks { @rounded.has(landmark.name) })
+      and every turnpoint in @task.turnpoints { @rounded.has(turnpoint.name) })
 }
 
 fn Flight.landing(self, land: Land) -> Landing {
-  claim @is_judged_fairly(land, result)
+  claim @is_judged_fairly(result)
 
   field = land.field_at(@glider.position)?.name
-  Landing { field, completes_tour: field == @airfield.name and @landmarks_left(land).is_empty() }
+  Landing { field, completes_task: field == @airfield.name and @turnpoints_left().is_empty() }
 }

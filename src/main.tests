@@ -360,3 +360,42 @@ test "the tasks are listed, on the ground and in the air" with scenarios {
     _ = send_until("ann", "help\n", "tasks  ")
   })
 }
+
+test "a flight follows the task that it was launched on, and plain launch is the tour"
+    with scenarios {
+  with_server(() => {
+    expect send("ann", "ann\n").contains("New here? Type launch lesson")
+    expect send("ann", "launch moon\ncircle\n")
+      == "There's no such task. Type tasks for the list.\nLaunch first.\n"
+
+    _ = send_until(
+      "ann",
+      "launch lesson\nlaunch ridge\ntour\n",
+      """
+        You're already flying.
+        Still to round:
+          barley, 4.9 km at 212 SW
+          gorse, 3.1 km at 130 SE
+          larch, 3.4 km at 021 N
+        """,
+    )
+
+    _ = send_until("ann", "land home\n", "Landmarks rounded: none.")
+    expect send("ann", "launch\n").contains("Still to round:\n  abbey, ")
+  })
+}
+
+test "the messages, the radio and the trace name the turnpoints of the flight's own task"
+    with scenarios {
+  with_server(() => {
+    join("ann")
+    join("bob")
+    _ = send("bob", "launch ridge\nland barley\n")
+    own = send_until("ann", "launch lesson\nland barley\n", "Landmarks rounded: barley.\n")
+    expect own.contains("You round barley! Still to round:\n  gorse, ")
+    expect not own.contains("Radio:")
+
+    other = send_until("bob", "", "Landmarks rounded: none.\n")
+    expect other.contains("Radio: ann has rounded barley.\n")
+  })
+}

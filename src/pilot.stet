@@ -10,11 +10,13 @@ import ./outbox { Outbox }
 import ./reach { are_fields_in_reach, reachable_fields }
 import ./report
 import ./sighting { Sighting }
-import ./valley { all_tasks, home, valley }
+import ./valley { all_tasks, home, task_named, valley }
 import ./view { View }
 
 const briefing_interval = 15  // In ticks.
 const sightings_in_briefing = 4
+
+const no_such_task = "There's no such task. Type tasks for the list."
 
 pub type Pilot {
   name: Text,
@@ -26,21 +28,26 @@ pub type Pilot {
 pub fn Pilot.new(name: Str) -> Pilot { Pilot { name } }
 
 pub fn Pilot.obey(edit self, request: Command, weather: Weather, traffic: [Sighting]) {
-  // No command moves a glider or gives it energy, and that includes launching again.
+  // No command moves a glider, gives it energy or changes its task, not even launching again.
   claim if old @flight is some(before) {
     @flight is some(after)
       and after.glider.is_where(before.glider)
       and after.ticks == before.ticks
       and after.rounded == before.rounded
+      and after.task == before.task
   }
 
   // The only way into the air is the tow at home.
   claim if old @flight is none {
-    if request is :launch { @flight == Flight(valley, home) } else { @flight is none }
+    if request is :launch(name) and task_named(name) is some(task) {
+      @flight == Flight(valley, home, task)
+    } else {
+      @flight is none
+    }
   }
 
   reply = match request {
-    :launch => @launch()
+    :launch(task) => @launch(task)
     :in_flight(action) => {
       if edit @flight is some(flight) { carry_out(edit flight, action) } else { "Launch first." }
     }
@@ -75,16 +82,17 @@ fn Pilot.view(self, traffic: [Sighting]) -> View {
   }
 }
 
-fn Pilot.launch(edit self) -> Text {
+fn Pilot.launch(edit self, task_name: Str) -> Text {
   if @flight is not none { return "You're already flying." }
-  flight = Flight(valley, home)
+  flight = Flight(valley, home, task_named(task_name) else return no_such_task)
   @flight = flight
-  report.launch(valley, flight)
+  report.launch(flight)
 }
 
 fn carry_out(edit flight: Flight, action: InFlight) -> Text {
   claim flight.glider.is_where(old flight.glider)
   claim flight.ticks == old flight.ticks and flight.rounded == old flight.rounded
+  claim flight.task == old flight.task
 
   // The list that's shown is this glider's own.
   claim before report.fields(_, shown) { are_fields_in_reach(shown, valley, (old flight).glider) }
@@ -94,7 +102,7 @@ fn carry_out(edit flight: Flight, action: InFlight) -> Text {
     :fly_to(place) =>
       :fly_to(valley.place_named(place) else return "There's no such place. See the map.")
     :fields => return report.fields(flight.glider, reachable_fields(valley, flight.glider))
-    :tour => return report.tour(valley, flight)
+    :tour => return report.tour(flight)
     :circle => :circle
     :fast => :speed_up
     :slow => :slow_down
@@ -136,7 +144,7 @@ fn Pilot.fly_through(edit self, here: Air) -> List<Text> {
   edit flight = @flight else return []
   events = flight.advance(valley, here)
   for event in events { @outbox.add(report.event(valley, flight, event)) }
-  news = events.filter_map(event => report.news(@name, flight, event))
+  news = events.filter_map(event => report.news(valley, @name, flight, event))
   if events.any(event => event is :ended(_)) {
     @outbox.add(report.flight_trace(valley, flight))
     @flight = none

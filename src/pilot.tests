@@ -4,6 +4,7 @@ import ./nature/geometry { Bearing, Distance }
 
 type Wait = Int where 0 <= it <= 40
 type Place = Int where 0 <= it < 25
+type TaskNumber = Int where 0 <= it < 3
 
 // Generated text seldom names a place, so there are steps that do.
 type Step = typed(Command) | fly(Bearing, Distance) | head_for(Place) | land_at(Place)
@@ -19,12 +20,13 @@ fn Step.command(self) -> Command {
 
 test "whatever a pilot does, the glider stays above ground and gains no more than the air gave" (
   seed: u8,
+  task: TaskNumber,
   steps: List<(Step, Wait)>,
 ) {
   var weather = Weather(valley, random.new(seed)), pilot = Pilot("ann")
   for _ in 0..60 { weather.advance() }
   for (step, ticks) in steps {
-    pilot.obey(:launch, weather, [])
+    pilot.obey(:launch(all_tasks[task].name), weather, [])
     var allowance = pilot.flight?.glider.energy() else panic("it didn't launch")
     pilot.obey(step.command(), weather, [])
     for _ in 0..ticks {

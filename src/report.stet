@@ -61,8 +61,8 @@ pub fn task_list(tasks: [Task], home: Point) -> Text {
   "Tasks, each from home and back:\n{rows.join("\n")}"
 }
 
-pub fn launch(land: Land, flight: Flight) -> Text {
-  "The tow lets you go at {units.height(flight.glider.altitude)}, circling over home.\n{tour(land, flight)}"
+pub fn launch(flight: Flight) -> Text {
+  "The tow lets you go at {units.height(flight.glider.altitude)}, circling over home.\n{tour(flight)}"
 }
 
 pub fn order(land: Land, glider: Glider, given: Order) -> Text {
@@ -83,12 +83,12 @@ pub fn order(land: Land, glider: Glider, given: Order) -> Text {
   }
 }
 
-pub fn tour(land: Land, flight: Flight) -> Text {
+pub fn tour(flight: Flight) -> Text {
   position = flight.glider.position
-  rows = flight.landmarks_left(land)
-    .map(landmark => "\n  {landmark.name}, {units.way(position, landmark.position)}")
+  rows = flight.turnpoints_left()
+    .map(turnpoint => "\n  {turnpoint.name}, {units.way(position, turnpoint.position)}")
   if rows.is_empty() {
-    "Land at home to finish the tour."
+    "Land at home to finish the {flight.task.name}."
   } else {
     "Still to round:{rows.join("")}"
   }
@@ -96,20 +96,26 @@ pub fn tour(land: Land, flight: Flight) -> Text {
 
 pub fn event(land: Land, flight: Flight, happened: Event) -> Text {
   match happened {
-    :rounded(name) => "You round the {name}! {tour(land, flight)}"
+    :rounded(name) => "You round {place(land, name)}! {tour(flight)}"
     :arrived => "You're there, and start to circle."
-    :ended(Landing { completes_tour: true, .. }) => "You land at home, and the tour is complete!"
+    :ended(Landing { completes_task: true, .. }) =>
+      "You land at home, and the {flight.task.name} is complete!"
     :ended(Landing { field: some(name), .. }) => "You land at {name}."
     :ended(_) => "You come down in open country."
   }
 }
 
+// It's "the abbey", but just "barley".
+fn place(land: Land, name: Str) -> Text {
+  if land.field_named(name) is none { "the {name}" } else { name }
+}
+
 // What the other pilots hear of an event.
-pub fn news(pilot: Str, flight: Flight, happened: Event) -> Text? {
+pub fn news(land: Land, pilot: Str, flight: Flight, happened: Event) -> Text? {
   match happened {
-    :rounded(name) => "Radio: {pilot} has rounded the {name}."
-    :ended(Landing { completes_tour: true, .. }) => {
-      "Radio: {pilot} has completed the tour in {units.clock(flight.time())}!"
+    :rounded(name) => "Radio: {pilot} has rounded {place(land, name)}."
+    :ended(Landing { completes_task: true, .. }) => {
+      "Radio: {pilot} has completed the {flight.task.name} in {units.clock(flight.time())}!"
     }
     :arrived | :ended(_) => none
   }
