@@ -198,13 +198,13 @@ pub fn Club.has_output(self, name: Str) -> Bool { not @pilots.at(name).outbox.te
 pub fn Club.take_outbox(edit self, name: Str) -> Outbox {
   claim @has_only_changed(name, old self)
 
-  replace(edit @pilots.at_to_edit(name).outbox, Outbox())
+  @pilots.at_to_edit(name).outbox.drain()
 }
 
 // Takes all that's left to send to a pilot whose connection is ending, down to the flight's trace.
 pub fn Club.take_last_outbox(edit self, name: Str) -> Outbox {
-  claim @has_only_changed(name, old self)
+  claim @has_only_changed(name, old self) and @flight_of(name) is none
 
-  @pilots.at_to_edit(name).send_trace()
+  @pilots.at_to_edit(name).end_flight()
   @take_outbox(name)
 }

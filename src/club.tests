@@ -143,3 +143,40 @@ test "storks stay above the hills" {
     expect sky.storks.all(bird => bird.altitude > valley.ground(bird.position))
   }
 }
+
+fn club_of(names: [Str]) -> Club {
+  var club = Club { sky: Sky(valley, 1) }, tx = Tx.for_test()
+  for name in names {
+    expect club.join(edit tx, name)
+    _ = club.take_outbox(name)
+  }
+
+  club
+}
+
+fn Club.set_off(edit self, name: Str, task: Str, field: Str) {
+  _ = @type_line(name, "launch {task}")
+  _ = @type_line(name, "land {field}")
+}
+
+fn Club.land_everyone(edit self) {
+  var tx = Tx.for_test()
+  while not @pilots_in_the_air().is_empty() { @advance(edit tx) }
+}
+
+type Parting = quit | end_of_input | falling_behind
+
+// The pilot never leaves here, as if the last lines were slow to send.
+test "a flight goes no further once its connection is ending" {
+  var club = club_of(["ann", "bob"]), tx = Tx.for_test()
+  club.set_off("ann", "lesson", "barley")
+  match each(Parting.all) {
+    :quit => club.obey(edit tx, "ann", :quit)
+    :end_of_input => _ = club.take_last_outbox("ann")
+    :falling_behind => for _ in 0..200 { club.obey(edit tx, "ann", :help) }
+  }
+
+  if each(true, false) { _ = club.take_outbox("ann") }
+  club.land_everyone()
+  expect club.take_outbox("bob").text == ""
+}

@@ -22,6 +22,9 @@ pub fn Outbox.close(edit self) {
   @is_last = true
 }
 
+// An outbox that has ended stays so, since its last text may be slow to send.
+pub fn Outbox.drain(edit self) -> Outbox { replace(edit self, Outbox { is_last: @is_last }) }
+
 test "an outbox that overflows ends with a goodbye, and then stops growing" {
   var outbox = Outbox()
   line = "x".repeat(1023)

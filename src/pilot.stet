@@ -29,7 +29,9 @@ pub fn Pilot.new(name: Str) -> Pilot { Pilot { name } }
 
 pub fn Pilot.obey(edit self, request: Command, weather: Weather, traffic: [Sighting]) {
   // No command moves a glider, gives it energy or changes its task, not even launching again.
-  claim if old @flight is some(before) {
+  claim if request is :quit {
+    @flight is none
+  } else if old @flight is some(before) {
     @flight is some(after)
       and after.glider.is_where(before.glider)
       and after.ticks == before.ticks
@@ -60,7 +62,7 @@ pub fn Pilot.obey(edit self, request: Command, weather: Weather, traffic: [Sight
     :tasks => report.task_list(all_tasks, home.position)
     :help => command.help
     :quit => {
-      @send_trace()
+      @end_flight()
       return @outbox.close()
     }
   }
@@ -68,9 +70,10 @@ pub fn Pilot.obey(edit self, request: Command, weather: Weather, traffic: [Sight
   @outbox.add(reply)
 }
 
-// A flight that's cut short has its trace too.
-pub fn Pilot.send_trace(edit self) {
-  if @flight is some(flight) { @outbox.add(report.flight_trace(valley, flight)) }
+// A flight that's cut short has its trace too. It ends at once, so that it can't go on to land
+// while the trace is being sent.
+pub fn Pilot.end_flight(edit self) {
+  if @flight.take() is some(flight) { @outbox.add(report.flight_trace(valley, flight)) }
 }
 
 fn Pilot.view(self, traffic: [Sighting]) -> View {
@@ -131,6 +134,8 @@ pub fn Pilot.advance(edit self, weather: Weather) -> List<Text> {
     old @flight is some(before) and is_a_tick_of_flight(before, after, weather)
   }
 
+  // A client that has fallen too far behind has already been told goodbye.
+  if @outbox.is_last { @flight = none }
   @fly_through(@air_felt(weather) else return [])
 }
 
@@ -145,10 +150,7 @@ fn Pilot.fly_through(edit self, here: Air) -> List<Text> {
   events = flight.advance(valley, here)
   for event in events { @outbox.add(report.event(valley, flight, event)) }
   news = events.filter_map(event => report.news(valley, @name, flight, event))
-  if events.any(event => event is :ended(_)) {
-    @outbox.add(report.flight_trace(valley, flight))
-    @flight = none
-  }
+  if events.any(event => event is :ended(_)) { @end_flight() }
 
   news
 }
