@@ -113,13 +113,16 @@ test "reading the birds often completes the tour, and flying straight and hoping
 test "the other pilots hear how a tour is going" {
   (own, overheard) = fly_robot(3, reads_birds: true)
   expect own.contains("You round the windmill! Land at home to finish the tour.\n")
-  expect own.ends_with("Landmarks rounded: abbey, castle, windmill.\n")
   expect not own.contains("Radio:")
 
   news = overheard.lines().filter_map(line => line.strip_prefix("Radio: ann has "))
   expect news.size == 4
   expect news[..3] == ["rounded the abbey.", "rounded the castle.", "rounded the windmill."]
-  expect news[3].starts_with("completed the tour in ")
+  time =
+    news[3].strip_prefix("completed the tour in ")?.trim_suffix("!") else panic("no completion")
+  expect own.ends_with(
+    "Landmarks rounded: abbey, castle, windmill.\nResult: tour completed in {time}.\n"
+  )
 }
 
 test "most circling storks are in rising air, and some aren't" {

@@ -3,14 +3,15 @@ import ./glider { Glider, Order }
 import ./nature/air { Air, tick_seconds }
 import ./nature/geometry { Line }
 import ./nature/land { Field, Land, metre }
-import ./task { Task, Turnpoint }
+import ./score { Score }
+import ./task { Task, Turnpoint, in_tenths }
 import ./track { Fix, Track }
 
 const tow_height = 700 * metre
 const turnpoint_radius = 500
 
 // `field` is none in open country.
-pub data Landing { field: Text?, completes_task: Bool = false }
+pub data Landing { field: Text?, score: Score }
 
 pub type Event = rounded(turnpoint: Text) | arrived | ended(Landing)
 
@@ -116,14 +117,24 @@ fn Flight.turnpoints_passed(self, way: Line) -> List<Text> {
 
 // A task is completed by rounding every turnpoint, and landing where the flight began.
 spec fn Flight.is_judged_fairly(self, landing: Landing) -> Bool {
-  landing.completes_task
-    == (landing.field == @airfield.name
-      and every turnpoint in @task.turnpoints { @rounded.has(turnpoint.name) })
+  is_complete = landing.field == @airfield.name
+    and every turnpoint in @task.turnpoints { @rounded.has(turnpoint.name) }
+  match landing.score {
+    :completed(time) => is_complete and time == @time()
+    :distance(_) => not is_complete
+  }
 }
 
 fn Flight.landing(self, land: Land) -> Landing {
   claim @is_judged_fairly(result)
 
   field = land.field_at(@glider.position)?.name
-  Landing { field, completes_task: field == @airfield.name and @turnpoints_left().is_empty() }
+  left = @turnpoints_left()
+  if field == @airfield.name and left.is_empty() {
+    return Landing { field, score: :completed(@time()) }
+  }
+
+  home = @airfield.position
+  made = max(@task.length(home) - @task.way_to_go(@glider.position, left, home), 0.0)
+  Landing { field, score: :distance(in_tenths(if field is none { made / 2.0 } else { made })) }
 }

@@ -1,6 +1,8 @@
 import ./nature/air { Wind }
 import ./nature/geometry { Point }
 import ./nature/land { Landmark }
+import ./report
+import ./valley { task_named, valley }
 
 const airfield = Field {
   name: "ash",
@@ -38,21 +40,22 @@ test "a landmark is rounded once, and the tour ends back at the airfield" {
   var flight = Flight(plain, airfield, tour)
   expect flight.carry_out(:fly_to(tower.position)) == [:rounded("tower"), :arrived]
   expect flight.carry_out(:land_at(airfield.position))
-    == [:ended(Landing { field: "ash", completes_task: true })]
+    == [:ended(Landing { field: "ash", score: :completed(175s) })]
   expect flight.rounded == ["tower"]
 }
 
 test "it's no tour if it misses a landmark, or ends at another field" {
-  (short_by, field) = each((501, airfield), (500, other_field))
+  (short_by, field, tenths) = each((501, airfield, 0), (500, other_field, 10))
   var flight = Flight(plain, airfield, tour)
   _ = flight.carry_out(:fly_to(tower.position.toward(180, short_by)))
-  expect flight.carry_out(:land_at(field.position)) == [:ended(Landing { field: field.name })]
+  expect flight.carry_out(:land_at(field.position))
+    == [:ended(Landing { field: field.name, score: :distance(tenths) })]
   expect flight.rounded.size == if short_by == 500 { 1 } else { 0 }
 }
 
 test "a glider that's left alone comes down in open country" {
   var flight = Flight(plain, airfield, tour)
-  expect flight.carry_out(:circle) == [:ended(Landing { field: none })]
+  expect flight.carry_out(:circle) == [:ended(Landing { field: none, score: :distance(0) })]
   expect flight.time() == 13m
 }
 
@@ -96,4 +99,104 @@ test "a turnpoint that's passed out of turn counts only if the order is free" {
 
   _ = flight.carry_out(:fly_to(elm.position))
   expect flight.rounded.join(" ") == if is_ordered { "tower elm" } else { "elm tower" }
+}
+
+fn place(name: Str) -> Point { valley.place_named(name) else panic("no such place") }
+
+fn launch(task: Str) -> Flight {
+  start = valley.field_named("home") else panic("no home")
+  Flight(valley, start, task_named(task) else panic("no such task"))
+}
+
+// Puts the glider low over a point, and lets it sink for a tick.
+fn Flight.sink_at(edit self, point: Point, metres_up: Int) -> List<Event> {
+  @glider = Glider(point, valley.ground(point) + metres_up * metre)
+  @advance(valley, Air {})
+}
+
+// The result of a flight that passes over these places in turn, and stops after 259 ticks.
+fn result_of(task: Str, over: [Str], stop: Point) -> Text {
+  var flight = launch(task)
+  for name in over { _ = flight.sink_at(place(name), 100) }
+  flight.ticks = 258
+  :ended(landing) = (flight.sink_at(stop, 1).last() else :arrived) else panic("it's still up")
+  report.result_line(task, landing.score)
+}
+
+test result_of {
+  "lesson", [], place("barley")                                  => "Result: lesson, 4.9 km."
+  "lesson", [], place("gorse")                                   => "Result: lesson, 0.0 km."
+  "tour", [], place("kiln")                                      => "Result: tour, 3.1 km."
+  "lesson", ["barley"], place("gorse")                           => "Result: lesson, 10.4 km."
+  "lesson", ["barley"], Point { east: 8900, north: 5300 }        => "Result: lesson, 3.8 km."
+  "tour", ["abbey"], place("vetch")                              => "Result: tour, 25.4 km."
+  "lesson", ["gorse", "barley", "larch"], place("home")          => "Result: lesson, 7.3 km."
+  "lesson", ["gorse", "barley", "gorse", "larch"], place("home") => "Result: lesson completed in 21:35."
+  "ridge", ["nettle", "windmill", "clover"], place("home")       => "Result: ridge completed in 21:35."
+  "tour", ["castle", "abbey", "windmill"], place("home")         => "Result: tour completed in 21:35."
+}
+
+test "a metre beyond the home field, a whole task scores half of its distance" {
+  (metres, expected) = each((300, " completed in 21:35."), (301, ", 9.4 km."))
+  expect result_of("lesson", ["barley", "gorse", "larch"], place("home").toward(0, metres))
+    == "Result: lesson{expected}"
+}
+
+fn metres_between(a: Point, b: Point) -> F64 { F64(a.east - b.east).hypot(F64(a.north - b.north)) }
+
+// Tries every order of the three turnpoints that's allowed, and skips those that are rounded.
+fn model_way_to_go(from: Point, names: [Str], is_ordered: Bool, rounded: [Bool]) -> F64 {
+  orders = [[0, 1, 2], [0, 2, 1], [1, 0, 2], [1, 2, 0], [2, 0, 1], [2, 1, 0]]
+  var shortest = F64.infinity()
+  for order in orders.first_items(if is_ordered { 1 } else { 6 }) {
+    var at = from, metres = 0.0
+    for next in order.filter(index => not rounded[index]) {
+      metres += metres_between(at, place(names[next]))
+      at = place(names[next])
+    }
+
+    shortest = min(shortest, metres + metres_between(at, place("home")))
+  }
+
+  shortest
+}
+
+fn model_result(task: Str, names: [Str], over: [Str], stop: Point) -> Text {
+  is_ordered = task != "tour"
+  var rounded = [false; 3]
+  length = model_way_to_go(place("home"), names, is_ordered, rounded)
+  for point in over.map(name => place(name)) + [stop] {
+    for index, name in names {
+      is_in_turn = not is_ordered or index == 0 or rounded[index - 1]
+      if is_in_turn and metres_between(point, place(name)) <= 500.0 { rounded[index] = true }
+    }
+  }
+
+  if rounded == [true; 3] and metres_between(stop, place("home")) <= 300.0 {
+    return "Result: {task} completed in 21:35."
+  }
+
+  var metres = max(length - model_way_to_go(stop, names, is_ordered, rounded), 0.0)
+  if valley.fields.all(field => metres_between(stop, field.position) > 300.0) { metres /= 2.0 }
+  "Result: {task}, {(metres / 1000.0).to_fixed(1)} km."
+}
+
+type TurnpointNumber = Int where 0 <= it < 3
+type FieldNumber = Int where 0 <= it < 25
+
+test "a result agrees with a plain model, wherever the flight goes and stops" (
+  route: List<TurnpointNumber>,
+  field: FieldNumber,
+  anywhere: Point,
+) {
+  (task, turnpoints) = each(
+    ("lesson", "barley gorse larch"),
+    ("ridge", "nettle windmill clover"),
+    ("tour", "abbey castle windmill"),
+  )
+  names = turnpoints.words().list()
+  over = route.map(index => names[index])
+  for stop in [place("home"), valley.fields[field].position, anywhere] {
+    expect result_of(task, over, stop) == model_result(task, names, over, stop)
+  }
 }

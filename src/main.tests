@@ -399,3 +399,17 @@ test "the messages, the radio and the trace name the turnpoints of the flight's 
     expect other.contains("Radio: ann has rounded barley.\n")
   })
 }
+
+test "a result is on the line after the trace, unless the flight is cut short" with scenarios {
+  with_server(() => {
+    join("bob")
+    _ = send_until(
+      "bob",
+      "launch lesson\nland gorse\n",
+      "rounded: none.\nResult: lesson, 0.0 km.\n",
+    )
+    _ = send_until("bob", "launch\nland kiln\n", "rounded: none.\nResult: tour, 3.1 km.\n")
+    _ = send_until("bob", "launch lesson\nland barley\n", "You round barley!")
+    expect send("bob", "quit\n").ends_with("Landmarks rounded: barley.\nGoodbye.\n")
+  })
+}

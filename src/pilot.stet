@@ -150,7 +150,11 @@ fn Pilot.fly_through(edit self, here: Air) -> List<Text> {
   events = flight.advance(valley, here)
   for event in events { @outbox.add(report.event(valley, flight, event)) }
   news = events.filter_map(event => report.news(valley, @name, flight, event))
-  if events.any(event => event is :ended(_)) { @end_flight() }
+  if events.last() is some(:ended(landing)) {
+    line = report.result_line(flight.task.name, landing.score)
+    @end_flight()
+    @outbox.add(line)
+  }
 
   news
 }

@@ -5,6 +5,7 @@ import ./nature/air { Air }
 import ./nature/geometry { Point, nearest_compass }
 import ./nature/land { Land }
 import ./reach { Reachable }
+import ./score { Score }
 import ./task { Task, in_tenths }
 import ./units
 
@@ -98,7 +99,7 @@ pub fn event(land: Land, flight: Flight, happened: Event) -> Text {
   match happened {
     :rounded(name) => "You round {place(land, name)}! {tour(flight)}"
     :arrived => "You're there, and start to circle."
-    :ended(Landing { completes_task: true, .. }) =>
+    :ended(Landing { score: :completed(_), .. }) =>
       "You land at home, and the {flight.task.name} is complete!"
     :ended(Landing { field: some(name), .. }) => "You land at {name}."
     :ended(_) => "You come down in open country."
@@ -114,7 +115,7 @@ fn place(land: Land, name: Str) -> Text {
 pub fn news(land: Land, pilot: Str, flight: Flight, happened: Event) -> Text? {
   match happened {
     :rounded(name) => "Radio: {pilot} has rounded {place(land, name)}."
-    :ended(Landing { completes_task: true, .. }) => {
+    :ended(Landing { score: :completed(_), .. }) => {
       "Radio: {pilot} has completed the {flight.task.name} in {units.clock(flight.time())}!"
     }
     :arrived | :ended(_) => none
@@ -130,4 +131,11 @@ pub fn flight_trace(land: Land, flight: Flight) -> Text {
     "You flew {units.distance(track.distance)} in {units.clock(flight.time())}, climbed {units.height(track.climbed)} and reached {units.height(track.highest)}.",
     "Landmarks rounded: {rounded}.",
   ].join("\n")
+}
+
+pub fn result_line(task: Str, scored: Score) -> Text {
+  match scored {
+    :completed(_) => "Result: {task} completed in {scored.figure()}."
+    :distance(_) => "Result: {task}, {scored.figure()}."
+  }
 }
