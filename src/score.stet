@@ -4,6 +4,17 @@ import ./units
 // A distance is kept as it's shown, so that it's compared that way too.
 pub type Score = completed(time: Duration) | distance(tenths_of_km: Size)
 
+pub data Result { pilot: Text, task: Text, score: Score }
+
+pub fn Score.beats(self, other: Score) -> Bool {
+  match (self, other) {
+    (:completed(time), :completed(other_time)) => time < other_time
+    (:completed(_), :distance(_)) => true
+    (:distance(_), :completed(_)) => false
+    (:distance(tenths), :distance(other_tenths)) => tenths > other_tenths
+  }
+}
+
 pub fn Score.figure(self) -> Text {
   match self {
     :completed(time) => units.clock(time)
