@@ -1,4 +1,5 @@
-// One task's board: the best names of the day, each with its best result.
+// Each task's board has the best names of the day, each with its best result.
+import shared_state { Table, Visitor }
 import ./score { Result }
 
 const max_rows = 20
@@ -25,4 +26,17 @@ pub fn Board.enter(edit self, flown: Result) -> Placing? {
   @rows.insert(index, flown)
   @rows.truncate(max_rows)
   Placing { place: index + 1, takes_lead: index == 0 and own != 0 }
+}
+
+// They're in a Table so that a change that leaves them alone doesn't copy them.
+pub type Boards { by_task: Table<Text, Board> = Table() }
+
+pub fn Boards.new() -> Boards { Boards {} }
+
+pub fn Boards.visit_tables(edit self, edit visitor: Visitor) { @by_task.visit(edit visitor) }
+
+pub fn Boards.rows(self, task: Str) -> [Result] { (@by_task.get(task) else return []).rows }
+
+pub fn Boards.enter(edit self, flown: Result) -> Placing? {
+  @by_task.get_or_insert(flown.task, Board()).enter(flown)
 }

@@ -2,12 +2,15 @@
 // stays as it was and the other pilots carry on. A panic in a tick ends the server.
 import shared_state { SharedState, Table, Tx, Visitor }
 import tasks
+import ./board { Boards }
 import ./command { Command }
 import ./flight { Flight }
 import ./nature/geometry { Point }
 import ./nature/sky { Sky }
 import ./outbox { Outbox }
 import ./pilot { Pilot, is_a_tick_of_flight }
+import ./report
+import ./score { Result }
 import ./sighting { Sighting }
 import ./valley { valley }
 
@@ -24,7 +27,7 @@ const introduction = """
 
 pub shared port SharedClub = SharedState<Club>
 
-pub type Club { sky: Sky, pilots: Table<Text, Pilot> = Table() }
+pub type Club { sky: Sky, pilots: Table<Text, Pilot> = Table(), boards: Boards = Boards() }
   // Only a tick moves a glider that's in the air, or changes its height or speed.
   claim every method except [advance, fly_gliders] { @has_gliders_where(old self) }
 
@@ -64,7 +67,10 @@ spec fn Club.has_only_changed(self, name: Str, earlier: Club) -> Bool {
   }
 }
 
-fn Club.visit_tables(edit self, edit visitor: Visitor) { @pilots.visit(edit visitor) }
+fn Club.visit_tables(edit self, edit visitor: Visitor) {
+  @pilots.visit(edit visitor)
+  @boards.visit_tables(edit visitor)
+}
 
 pub fn new(seed: u64) -> SharedState<Club> {
   shared_state.new(Club { sky: Sky(valley, seed) }, Club.visit_tables)
@@ -92,7 +98,7 @@ pub fn Club.obey(edit self, edit tx: Tx, name: Str, request: Command) {
   claim @has_only_changed(name, old self)
 
   traffic = @traffic()
-  @pilots.at_to_edit(name).obey(request, @sky.weather, traffic)
+  @pilots.at_to_edit(name).obey(request, @sky.weather, traffic, @boards)
   tx.wake_all(output_signal(name))
 }
 
@@ -109,7 +115,8 @@ pub fn Club.advance(edit self, edit tx: Tx) {
   flying = @pilots_in_the_air()
   circling = @gliders().filter(seen => seen.is_circling).map(seen => seen.position)
   @sky.advance(valley, circling)
-  @fly_gliders(edit tx, flying)
+  results = @fly_gliders(edit tx, flying)
+  @post_results(edit tx, results)
 
   // Everyone moves before anyone looks, so that they all see the same moment.
   @brief_pilots(edit tx, flying)
@@ -126,7 +133,8 @@ fn Club.pilots_in_the_air(self) -> Set<Text> {
   Set.of(names)
 }
 
-fn Club.fly_gliders(edit self, edit tx: Tx, flying: Set<Text>) {
+// Returns the results of those that land.
+fn Club.fly_gliders(edit self, edit tx: Tx, flying: Set<Text>) -> List<Result> {
   claim identical(@sky, old @sky)
   claim every name: Text {
     if flying.has(name) {
@@ -136,6 +144,7 @@ fn Club.fly_gliders(edit self, edit tx: Tx, flying: Set<Text>) {
     }
   }
 
+  var results = List<Result>()
   for name in flying {
     invariant identical(@sky, old @sky)
     invariant every other: Text {
@@ -146,13 +155,28 @@ fn Club.fly_gliders(edit self, edit tx: Tx, flying: Set<Text>) {
       }
     }
 
-    all_news = @pilots.at_to_edit(name).advance(@sky.weather)
-    spec flown = self
-    for news in all_news {
-      invariant @has_same_flights(flown)
+    outcome = @pilots.at_to_edit(name).advance(@sky.weather)
+    if outcome.flown is some(flown) { results.push(flown) }
+    spec moved = self
+    for news in outcome.news {
+      invariant @has_same_flights(moved)
 
       @tell_others(edit tx, name, news)
     }
+  }
+
+  results
+}
+
+// The best go first, so no later result of this tick can take a place that has been announced.
+fn Club.post_results(edit self, edit tx: Tx, take results: List<Result>) {
+  claim @has_same_flights(old self)
+
+  results.sort_with((one, other) => one.ranks_before(other))
+  for flown in results {
+    placing = @boards.enter(flown) else continue
+    @tell(edit tx, flown.pilot, report.placed(flown.task, placing.place))
+    if placing.takes_lead { @tell_others(edit tx, flown.pilot, report.new_leader(flown)) }
   }
 }
 

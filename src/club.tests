@@ -1,5 +1,7 @@
-// These fly whole tours with a robot, which knows only the lines that a player is sent.
+// The first of these fly whole tours with a robot, which knows only the lines that a player is
+// sent.
 import ./nature/geometry { Compass, Offset, offset_toward }
+import ./score { Score }
 
 fn Club.type_line(edit self, name: Str, line: Str) -> Text {
   var tx = Tx.for_test()
@@ -121,7 +123,7 @@ test "the other pilots hear how a tour is going" {
   time =
     news[3].strip_prefix("completed the tour in ")?.trim_suffix("!") else panic("no completion")
   expect own.ends_with(
-    "Landmarks rounded: abbey, castle, windmill.\nResult: tour completed in {time}.\n"
+    "Landmarks rounded: abbey, castle, windmill.\nResult: tour completed in {time}.\nYou're 1st on the tour board.\n"
   )
 }
 
@@ -182,4 +184,113 @@ test "a flight goes no further once its connection is ending" {
   if each(true, false) { _ = club.take_outbox("ann") }
   club.land_everyone()
   expect club.take_outbox("bob").text == ""
+  expect club.boards.rows("lesson").is_empty()
+}
+
+// The results all come in one tick.
+fn Club.post_lessons(edit self, scores: [(Str, Score)]) {
+  var tx = Tx.for_test()
+  @post_results(edit tx, scores.map(((name, scored)) => Result {
+    pilot: name,
+    task: "lesson",
+    score: scored,
+  }))
+}
+
+// The reply on one line, without its padding.
+fn Club.ask(edit self, name: Str, line: Str) -> Text {
+  _ = @take_outbox(name)
+  @type_line(name, line).words().list().join(" ")
+}
+
+fn Club.take_standings(edit self, name: Str) -> Text {
+  @take_outbox(name).text
+    .lines()
+    .filter(line => line.contains(" leads ") or line.ends_with(" board."))
+    .join(" ")
+}
+
+test "a day's results are ranked, announced and kept" {
+  var club = club_of(["ann", "bob", "cat", "dan", "eve", "fay"])
+  day: List<(Str, Score)> = [
+    ("ann", :distance(49)),
+    ("cat", :distance(104)),
+    ("bob", :distance(104)),
+    ("dan", :completed(25m)),
+    ("ann", :completed(1295s)),
+    ("cat", :distance(104)),
+    ("dan", :distance(49)),
+  ]
+  for landing in day { club.post_lessons([landing]) }
+  radio = [
+    "Radio: ann leads the lesson with 4.9 km.",
+    "Radio: cat leads the lesson with 10.4 km.",
+    "Radio: dan leads the lesson with 25:00.",
+    "Radio: ann leads the lesson with 21:35.",
+  ]
+  for name in ["eve", "fay"] { expect club.take_outbox(name).text.lines() == radio }
+
+  first_three = "The lesson board: 1. ann 21:35 2. dan 25:00 3. cat 10.4 km"
+  expect club.ask("eve", "board")
+    == "{first_three} The ridge board is empty. The tour board is empty."
+
+  club.post_lessons([("fay", :distance(49)), ("eve", :distance(49))])
+  expect club.take_standings("eve") == "You're 5th on the lesson board."
+  expect club.take_standings("fay") == "You're 6th on the lesson board."
+  expect club.ask("eve", "board lesson")
+    == "{first_three} 4. bob 10.4 km 5. eve 4.9 km 6. fay 4.9 km"
+}
+
+test "nobody is told of a place or a lead that's lost in the same tick" {
+  var club = club_of(["ann", "bob"])
+  club.post_lessons([("ann", :distance(49)), ("bob", :distance(104))])
+  expect club.take_standings("ann")
+    == "Radio: bob leads the lesson with 10.4 km. You're 2nd on the lesson board."
+  expect club.take_standings("bob") == "You're 1st on the lesson board."
+
+  club.post_lessons([("ann", :distance(110)), ("bob", :distance(120))])
+  expect club.take_standings("ann") == "You're 2nd on the lesson board."
+  expect club.take_standings("bob") == "You're 1st on the lesson board."
+}
+
+test "the 21st name to land the same distance gets its result, and no place" {
+  names = List.filled_by(21, index => "{Char(u8('z' - index))}")
+  var club = club_of(names.map(name => name[..]))
+  for name in names {
+    club.set_off(name, "lesson", "barley")
+    club.land_everyone()
+  }
+
+  expect club.take_outbox("g").text
+    .contains("Result: lesson, 4.9 km.\nYou're 20th on the lesson board.\n")
+  expect club.take_outbox("f").text.ends_with("Result: lesson, 4.9 km.\n")
+
+  club.post_lessons([("f", :distance(104))])
+  expect club.take_standings("f") == "You're 1st on the lesson board."
+  expect club.ask("g", "board lesson").ends_with(" 19. i 4.9 km 20. h 4.9 km")
+}
+
+test "a pilot who rounds every turnpoint completes the lesson by landing, and not by quitting" {
+  var club = club_of(["bob"]), tx = Tx.for_test()
+  var robot = Robot { name: "bob", reads_birds: true }
+  club.post_lessons([("bob", :distance(104))])
+  _ = club.type_line("bob", "launch lesson")
+  while not robot.log.contains("You round larch! Land at home to finish the lesson.\n") {
+    expect not robot.has_landed()
+    club.advance(edit tx)
+    robot.play(edit club)
+  }
+
+  if each(true, false) {
+    expect club.type_line("bob", "quit").ends_with("rounded: barley, gorse, larch.\nGoodbye.\n")
+    club.land_everyone()
+    club.leave("bob")
+    expect club.join(edit tx, "bob")
+    expect club.ask("bob", "board lesson") == "The lesson board: 1. bob 10.4 km"
+  } else {
+    _ = club.type_line("bob", "land home")
+    club.land_everyone()
+    expect club.take_outbox("bob").text.contains("You land at home, and the lesson is complete!\n")
+    expect club.boards.rows("lesson") is [Result { score: :completed(_), .. }]
+  }
 }

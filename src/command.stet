@@ -21,6 +21,7 @@ pub type Command =
   | look
   | map
   | tasks
+  | board(task: Text?)
   | help
   | quit
 
@@ -38,6 +39,8 @@ pub const help = """
   tour (t)        the way to each turnpoint that you have yet to round
   look (l)        the sun, the wind, and every stork and glider in sight
   map (m)         the valley, its places and the clouds' shadows
+  board           the first three places on each task's board
+  board lesson    the whole of that task's board
   every 5         get a climb reading every 5 ticks (1 to 60)
   help, quit
   """
@@ -54,6 +57,8 @@ pub fn parse(line: [u8]) -> Command? {
     ["look" | "l"] => :look
     ["map" | "m"] => :map
     ["tasks"] => :tasks
+    ["board"] => :board(none)
+    ["board", task] => :board(task)
     ["help" | "?"] => :help
     ["quit"] => :quit
     words => :in_flight(try parse_in_flight(words))

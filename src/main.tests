@@ -413,3 +413,58 @@ test "a result is on the line after the trace, unless the flight is cut short" w
     expect send("bob", "quit\n").ends_with("Landmarks rounded: barley.\nGoodbye.\n")
   })
 }
+
+test "the boards start empty, on the ground and in the air" with scenarios {
+  with_server(() => {
+    join("ann")
+    empty = "The lesson board is empty.\nThe ridge board is empty.\nThe tour board is empty.\n"
+    expect send("ann", "board\n") == empty
+    expect send("ann", "board moon\n") == "There's no such task. Type tasks for the list.\n"
+    expect send("ann", "help\n").contains("board lesson  ")
+    _ = send_until("ann", "launch\nboard\n", empty)
+  })
+}
+
+test "a result goes on its own task's board, and its row outlasts the connection" with scenarios {
+  with_server(() => {
+    join("ann")
+    join("bob")
+    _ = send_until(
+      "ann",
+      "launch lesson\nland barley\n",
+      "rounded: barley.\nResult: lesson, 4.9 km.\nYou're 1st on the lesson board.\n",
+    )
+    expect receive("bob")
+      == "Radio: ann has rounded barley.\nRadio: ann leads the lesson with 4.9 km.\n"
+
+    _ = send_until("bob", "launch lesson\nland gorse\n", "Result: lesson, 0.0 km.\n")
+    _ = send_until("bob", "launch\nland kiln\n", "You're 1st on the tour board.\n")
+    close("ann")
+    wait(1s)
+    again = send_until("another", "Ann\nlaunch lesson\nland barley\n", "Result: lesson, 4.9 km.\n")
+    expect again.ends_with("Result: lesson, 4.9 km.\n")
+    expect send("another", "board\n").lines() == [
+      "The lesson board:",
+      "   1. ann              4.9 km",
+      "The ridge board is empty.",
+      "The tour board:",
+      "   1. bob              3.1 km",
+    ]
+  })
+}
+
+test "pilots who land the same distance at once are placed alphabetically" with scenarios {
+  with_server(() => {
+    names = ["fay", "dan", "eve"]
+    for name in names { join(name) }
+    wait(500ms)  // They all launch between the same two ticks.
+    logs = simulate(only: [], () => tasks.map(names, name => {
+      send_until(name, "launch\nland kiln\n", " on the tour board.\n")
+    }))
+
+    for i, place in ["3rd", "1st", "2nd"] {
+      expect logs[i].contains("You're {place} on the tour board.\n")
+      expect logs[i].count(" leads ") == if place == "1st" { 0 } else { 1 }
+    }
+  })
+}

@@ -1,6 +1,7 @@
 // One pilot's seat: what each command does, and what the pilot is told as the flight goes on.
 part pilot_proofs
 
+import ./board { Boards }
 import ./command { Command, InFlight, ReadingInterval }
 import ./flight { Flight }
 import ./glider { Order }
@@ -9,12 +10,14 @@ import ./nature/weather { Weather, only_a_turn_is_felt }
 import ./outbox { Outbox }
 import ./reach { are_fields_in_reach, reachable_fields }
 import ./report
+import ./score { Result }
 import ./sighting { Sighting }
 import ./valley { all_tasks, home, task_named, valley }
 import ./view { View }
 
 const briefing_interval = 15  // In ticks.
 const sightings_in_briefing = 4
+const rows_in_summary = 3
 
 const no_such_task = "There's no such task. Type tasks for the list."
 
@@ -27,7 +30,13 @@ pub type Pilot {
 
 pub fn Pilot.new(name: Str) -> Pilot { Pilot { name } }
 
-pub fn Pilot.obey(edit self, request: Command, weather: Weather, traffic: [Sighting]) {
+pub fn Pilot.obey(
+  edit self,
+  request: Command,
+  weather: Weather,
+  traffic: [Sighting],
+  boards: Boards,
+) {
   // No command moves a glider, gives it energy or changes its task, not even launching again.
   claim if request is :quit {
     @flight is none
@@ -60,6 +69,7 @@ pub fn Pilot.obey(edit self, request: Command, weather: Weather, traffic: [Sight
     :look => @view(traffic).describe(weather)
     :map => @view(traffic).map(valley, weather)
     :tasks => report.task_list(all_tasks, home.position)
+    :board(task) => show_boards(boards, task)
     :help => command.help
     :quit => {
       @end_flight()
@@ -90,6 +100,20 @@ fn Pilot.launch(edit self, task_name: Str) -> Text {
   flight = Flight(valley, home, task_named(task_name) else return no_such_task)
   @flight = flight
   report.launch(flight)
+}
+
+fn show_boards(boards: Boards, wanted: Text?) -> Text {
+  if wanted is some(name) {
+    return if task_named(name) is none {
+      no_such_task
+    } else {
+      report.board(name, boards.rows(name))
+    }
+  }
+
+  all_tasks
+    .map(task => report.board(task.name, boards.rows(task.name).first_items(rows_in_summary)))
+    .join("\n")
 }
 
 fn carry_out(edit flight: Flight, action: InFlight) -> Text {
@@ -128,15 +152,18 @@ pub spec fn is_a_tick_of_flight(before: Flight, after: Flight, weather: Weather)
     and after.glider.has_paid_since(before.glider, here.lift)
 }
 
-// Flies for one tick, and returns any news for the other pilots.
-pub fn Pilot.advance(edit self, weather: Weather) -> List<Text> {
+// What a tick has for the club: news for the other pilots, and the result of a landing.
+pub data Outcome { news: List<Text> = [], flown: Result? = none }
+
+// Flies for one tick.
+pub fn Pilot.advance(edit self, weather: Weather) -> Outcome {
   claim if @flight is some(after) {
     old @flight is some(before) and is_a_tick_of_flight(before, after, weather)
   }
 
   // A client that has fallen too far behind has already been told goodbye.
   if @outbox.is_last { @flight = none }
-  @fly_through(@air_felt(weather) else return [])
+  @fly_through(@air_felt(weather) else return Outcome {})
 }
 
 // This is all that a pilot ever learns of the rising air. It's none on the ground.
@@ -145,18 +172,17 @@ fn Pilot.air_felt(self, weather: Weather) -> Air? {
   weather.air_at(glider.position, glider.altitude)
 }
 
-fn Pilot.fly_through(edit self, here: Air) -> List<Text> {
-  edit flight = @flight else return []
+fn Pilot.fly_through(edit self, here: Air) -> Outcome {
+  edit flight = @flight else return Outcome {}
   events = flight.advance(valley, here)
   for event in events { @outbox.add(report.event(valley, flight, event)) }
   news = events.filter_map(event => report.news(valley, @name, flight, event))
-  if events.last() is some(:ended(landing)) {
-    line = report.result_line(flight.task.name, landing.score)
-    @end_flight()
-    @outbox.add(line)
-  }
+  some(:ended(landing)) = events.last() else return Outcome { news }
 
-  news
+  flown = Result { pilot: @name, task: flight.task.name, score: landing.score }
+  @end_flight()
+  @outbox.add(report.result_line(flown.task, flown.score))
+  Outcome { news, flown }
 }
 
 // Tells a pilot in the air whatever is due at this tick.

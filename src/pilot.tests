@@ -26,9 +26,9 @@ test "whatever a pilot does, the glider stays above ground and gains no more tha
   var weather = Weather(valley, random.new(seed)), pilot = Pilot("ann")
   for _ in 0..60 { weather.advance() }
   for (step, ticks) in steps {
-    pilot.obey(:launch(all_tasks[task].name), weather, [])
+    pilot.obey(:launch(all_tasks[task].name), weather, [], Boards())
     var allowance = pilot.flight?.glider.energy() else panic("it didn't launch")
-    pilot.obey(step.command(), weather, [])
+    pilot.obey(step.command(), weather, [], Boards())
     for _ in 0..ticks {
       before = pilot.flight?.glider else break
       expect before.altitude > valley.ground(before.position)

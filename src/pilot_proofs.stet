@@ -10,12 +10,13 @@ pub fn replies_show_no_map(
   weather: Weather,
   other: Weather,
   traffic: [Sighting],
+  boards: Boards,
 ) -> ProofOnly<Bool> {
   claim result
 
   var one = copy pilot, two = copy pilot
-  one.obey(request, weather, traffic)
-  two.obey(request, other, traffic)
+  one.obey(request, weather, traffic, boards)
+  two.obey(request, other, traffic, boards)
   proof_only(not weather.looks_like(other) or identical(one, two))
 }
 

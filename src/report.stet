@@ -1,11 +1,11 @@
-// Puts a flight's instruments and events into words.
+// Puts a flight's instruments, events and results into words.
 import ./flight { Event, Flight, Landing }
 import ./glider { Glider, Order }
 import ./nature/air { Air }
 import ./nature/geometry { Point, nearest_compass }
 import ./nature/land { Land }
 import ./reach { Reachable }
-import ./score { Score }
+import ./score { Result, Score }
 import ./task { Task, in_tenths }
 import ./units
 
@@ -138,4 +138,20 @@ pub fn result_line(task: Str, scored: Score) -> Text {
     :completed(_) => "Result: {task} completed in {scored.figure()}."
     :distance(_) => "Result: {task}, {scored.figure()}."
   }
+}
+
+pub fn placed(task: Str, rank: Int) -> Text { "You're {units.ordinal(rank)} on the {task} board." }
+
+pub fn new_leader(flown: Result) -> Text {
+  "Radio: {flown.pilot} leads the {flown.task} with {flown.score.figure()}."
+}
+
+pub fn board(task: Str, rows: [Result]) -> Text {
+  if rows.is_empty() { return "The {task} board is empty." }
+  var text = "The {task} board:"
+  for index, row in rows {
+    text.add("\n{"{index + 1}".pad_start(4)}. {row.pilot.pad_end(16)} {row.score.figure()}")
+  }
+
+  text
 }

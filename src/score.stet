@@ -15,6 +15,11 @@ pub fn Score.beats(self, other: Score) -> Bool {
   }
 }
 
+// The order of two results from the same tick.
+pub fn Result.ranks_before(self, other: Result) -> Bool {
+  @score.beats(other.score) or (@score == other.score and @pilot < other.pilot)
+}
+
 pub fn Score.figure(self) -> Text {
   match self {
     :completed(time) => units.clock(time)

@@ -30,6 +30,19 @@ pub fn clock(time: Duration) -> Text {
   "{(time.seconds() / 60).zero_pad(2)}:{(time.seconds() % 60).zero_pad(2)}"
 }
 
+pub fn ordinal(number: Int) -> Text {
+  suffix = match number % 10 {
+    _ if number % 100 is 11..=13 => "th"
+    1 => "st"
+    2 => "nd"
+    3 => "rd"
+    else => "th"
+  }
+
+  "{number}{suffix}"
+}
+
+expect [1, 2, 3, 4, 11, 12, 13, 20].map(ordinal).join(" ") == "1st 2nd 3rd 4th 11th 12th 13th 20th"
 expect [climb(-900), climb(-50), climb(2340)] == ["-0.9 m/s", "+0.0 m/s", "+2.3 m/s"]
 expect [distance(999), distance(1000), distance(12_960)] == ["999 m", "1.0 km", "13.0 km"]
 expect way(Point { east: 0, north: 0 }, Point { east: 3000, north: 4000 }) == "5.0 km at 037 NE"
