@@ -7,6 +7,7 @@ import ./command { Command }
 import ./flight { Flight }
 import ./nature/geometry { Point }
 import ./nature/sky { Sky }
+import ./nature/weather { Weather }
 import ./outbox { Outbox }
 import ./pilot { Pilot, is_a_tick_of_flight }
 import ./report
@@ -31,6 +32,15 @@ pub type Club { sky: Sky, pilots: Table<Text, Pilot> = Table(), boards: Boards =
   // Only a tick moves a glider that's in the air, or changes its height or speed.
   claim every method except [advance, fly_gliders] { @has_gliders_where(old self) }
 
+  // Only a tick changes the boards, and nothing worsens a result on one.
+  claim every method except [advance, post_results] { @boards.have_the_rows_of(old @boards) }
+  claim every method { @boards.keep_the_results_of(old @boards) }
+
+  // A pilot flies under the name that was signed in.
+  claim every name: Text {
+    if @pilots.get(name) is some(pilot) { pilot.name == name }
+  }
+
 spec fn Club.flight_of(self, name: Str) -> read Flight? { (try @pilots.get(name)).flight }
 
 spec fn Club.has_gliders_where(self, earlier: Club) -> Bool {
@@ -50,6 +60,10 @@ spec fn Club.has_same_flights(self, earlier: Club) -> Bool {
 spec fn Club.has_flown(self, name: Str, earlier: Club) -> Bool {
   after = @flight_of(name) else return true
   earlier.flight_of(name) is some(before) and is_a_tick_of_flight(before, after, @sky.weather)
+}
+
+spec fn Club.is_about_to_score(self, flown: Result, weather: Weather) -> Bool {
+  @pilots.get(flown.pilot) is some(pilot) and pilot.is_about_to_score(flown, weather)
 }
 
 spec fn Club.has_glider_circling_at(self, spot: Point) -> Bool {
@@ -107,6 +121,14 @@ pub fn Club.advance(edit self, edit tx: Tx) {
   claim every name: Text { @has_flown(name, old self) }
   claim Sky.advance.calls.size == 1
 
+  // A new row is the result of a flight that has just landed, under that name and on that task.
+  claim every task: Text {
+    every row in @boards.rows(task) {
+      (old @boards).rows(task).has(row)
+        or (row.task == task and (old self).is_about_to_score(row, @sky.weather))
+    }
+  }
+
   // The storks are only shown gliders that really are circling.
   claim before Sky.advance(circling_gliders: spots) {
     every spot in spots { (old self).has_glider_circling_at(spot) }
@@ -136,6 +158,7 @@ fn Club.pilots_in_the_air(self) -> Set<Text> {
 // Returns the results of those that land.
 fn Club.fly_gliders(edit self, edit tx: Tx, flying: Set<Text>) -> List<Result> {
   claim identical(@sky, old @sky)
+  claim every flown in result { (old self).is_about_to_score(flown, @sky.weather) }
   claim every name: Text {
     if flying.has(name) {
       @has_flown(name, old self)
@@ -147,6 +170,7 @@ fn Club.fly_gliders(edit self, edit tx: Tx, flying: Set<Text>) -> List<Result> {
   var results = List<Result>()
   for name in flying {
     invariant identical(@sky, old @sky)
+    invariant every flown in results { (old self).is_about_to_score(flown, @sky.weather) }
     invariant every other: Text {
       if flying.has(other) and not _rest.has(other) {
         @has_flown(other, old self)
@@ -171,6 +195,11 @@ fn Club.fly_gliders(edit self, edit tx: Tx, flying: Set<Text>) -> List<Result> {
 // The best go first, so no later result of this tick can take a place that has been announced.
 fn Club.post_results(edit self, edit tx: Tx, take results: List<Result>) {
   claim @has_same_flights(old self)
+  claim every task: Text {
+    every row in @boards.rows(task) {
+      (old @boards).rows(task).has(row) or (row.task == task and (old results).has(row))
+    }
+  }
 
   results.sort_with((one, other) => one.ranks_before(other))
   for flown in results {

@@ -24,6 +24,7 @@ pub type Flight {
   pub readonly rounded: List<Text> = [],  // The turnpoints' names, in the order they were reached.
 }
   claim every method { @task == old @task and @airfield == old @airfield }
+  claim every method except [advance] { @rounded == old @rounded }
 
 pub fn Flight.new(land: Land, airfield: Field, task: Task) -> Flight {
   claim result.glider.position == airfield.position
@@ -49,13 +50,19 @@ pub fn Flight.steer(edit self, order: Order) {
 }
 
 // If order matters, a turnpoint is in turn once all those before it have been rounded.
-spec fn Flight.passes_in_turn(self, way: Line, name: Text) -> Bool {
+spec fn Flight.is_in_turn(self, turnpoint: Turnpoint) -> Bool {
   opaque
-  any at, turnpoint in @task.turnpoints {
-    turnpoint.name == name
-      and way.passes_within(500, turnpoint.position)
+  any at, listed in @task.turnpoints {
+    listed == turnpoint
       and (not @task.is_ordered
         or every earlier in 0..at { @rounded.has(@task.turnpoints[earlier].name) })
+  }
+}
+
+spec fn Flight.passes_in_turn(self, way: Line, name: Text) -> Bool {
+  opaque
+  any turnpoint: Turnpoint {
+    turnpoint.name == name and @is_in_turn(turnpoint) and way.passes_within(500, turnpoint.position)
   }
 }
 
@@ -65,7 +72,7 @@ pub fn Flight.advance(edit self, land: Land, here: Air) -> List<Event> {
   claim @ticks == old @ticks + 1
 
   // Unless the flight has ended, the glider has cleared the ground, and has paid for the tick.
-  claim result.any(event => event is :ended(_))
+  claim result.last() is some(:ended(_))
     or (@glider.altitude > land.ground(@glider.position)
       and @glider.has_paid_since(old @glider, here.lift)
       and @glider.has_cleared_the_way_since(old @glider, land, here))
@@ -100,6 +107,13 @@ pub fn Flight.advance(edit self, land: Land, here: Air) -> List<Event> {
   events
 }
 
+// The score that one more tick in this air would end the flight with. Only claims call this.
+pub fn Flight.score_after_a_tick(self, land: Land, here: Air) -> Score? {
+  var next = copy self
+  some(:ended(landing)) = next.advance(land, here).last() else return none
+  landing.score
+}
+
 pub fn Flight.turnpoints_left(self) -> List<Turnpoint> {
   @task.turnpoints.filter(turnpoint => not @rounded.has(turnpoint.name))
 }
@@ -110,9 +124,28 @@ fn Flight.turnpoints_passed(self, way: Line) -> List<Text> {
     result.has(name) == (not @rounded.has(name) and @passes_in_turn(way, name))
   }
 
-  @task.may_come_next(@turnpoints_left())
+  @turnpoints_due()
     .filter(turnpoint => way.passes_within(turnpoint_radius, turnpoint.position))
     .map(turnpoint => turnpoint.name)
+}
+
+fn Flight.turnpoints_due(self) -> List<Turnpoint> {
+  claim every turnpoint: Turnpoint {
+    result.has(turnpoint) == (not @rounded.has(turnpoint.name) and @is_in_turn(turnpoint))
+  }
+
+  proof first_left_is_first_unrounded(@task.turnpoints, @rounded)
+  @task.may_come_next(@turnpoints_left())
+}
+
+proof fn first_left_is_first_unrounded(turnpoints: [Turnpoint], rounded: [Text]) {
+  claim if turnpoints.find_where(turnpoint => not rounded.has(turnpoint.name)) is some(at) {
+    turnpoints.filter(turnpoint => not rounded.has(turnpoint.name)).first() == turnpoints[at]
+  }
+
+  if not turnpoints.is_empty() {
+    first_left_is_first_unrounded(turnpoints[..turnpoints.size - 1], rounded)
+  }
 }
 
 // A task is completed by rounding every turnpoint, and landing where the flight began.
@@ -120,7 +153,7 @@ spec fn Flight.is_judged_fairly(self, landing: Landing) -> Bool {
   is_complete = landing.field == @airfield.name
     and every turnpoint in @task.turnpoints { @rounded.has(turnpoint.name) }
   match landing.score {
-    :completed(time) => is_complete and time == @time()
+    :completed(time) => is_complete and time == Duration.from_seconds(5 * @ticks)
     :distance(_) => not is_complete
   }
 }

@@ -22,11 +22,12 @@ const rows_in_summary = 3
 const no_such_task = "There's no such task. Type tasks for the list."
 
 pub type Pilot {
-  name: Text,
+  pub readonly name: Text,
   pub outbox: Outbox = Outbox(),
   pub readonly flight: Flight? = none,
   reading_interval: ReadingInterval = 2,
 }
+  claim every method { @name == old @name }
 
 pub fn Pilot.new(name: Str) -> Pilot { Pilot { name } }
 
@@ -147,9 +148,19 @@ fn carry_out(edit flight: Flight, action: InFlight) -> Text {
 pub spec fn is_a_tick_of_flight(before: Flight, after: Flight, weather: Weather) -> Bool {
   here = weather.air_at(before.glider.position, before.glider.altitude)
   after.ticks == before.ticks + 1
+    and after.task == before.task
     and after.glider.altitude > valley.ground(after.glider.position)
     and after.glider.has_cleared_the_way_since(before.glider, valley, here)
     and after.glider.has_paid_since(before.glider, here.lift)
+}
+
+// Whether this is what the pilot's flight scores, by reaching the ground in the coming tick.
+pub spec fn Pilot.is_about_to_score(self, flown: Result, weather: Weather) -> Bool {
+  flight = @flight else return false
+  here = weather.air_at(flight.glider.position, flight.glider.altitude)
+  flown.pilot == @name
+    and flown.task == flight.task.name
+    and flight.score_after_a_tick(valley, here) == flown.score
 }
 
 // What a tick has for the club: news for the other pilots, and the result of a landing.
@@ -160,6 +171,15 @@ pub fn Pilot.advance(edit self, weather: Weather) -> Outcome {
   claim if @flight is some(after) {
     old @flight is some(before) and is_a_tick_of_flight(before, after, weather)
   }
+
+  // A flight has at most one result, and it's the one that was flown.
+  claim if result.flown is some(flown) {
+    (old self).is_about_to_score(flown, weather) and @flight is none
+  }
+
+  // A flight that ends has one, unless it's cut short.
+  claim (result.flown is not none)
+    == (old @flight is not none and @flight is none and not old @outbox.is_last)
 
   // A client that has fallen too far behind has already been told goodbye.
   if @outbox.is_last { @flight = none }

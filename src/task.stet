@@ -9,8 +9,13 @@ pub fn Task.length(self, home: Point) -> F64 { @way_to_go(home, @turnpoints, hom
 
 // The shortest route that the task allows through the turnpoints that are left, in metres.
 pub fn Task.way_to_go(self, from: Point, left: [Turnpoint], home: Point) -> F64 {
+  claim terminates
+  decreases left.size
+
   routes = @may_come_next(left).map(next => {
     rest = left.filter(other => other != next)
+
+    // allow(deep-input): it goes one level down for each turnpoint, and the tasks are constants.
     leg(from, next.position) + @way_to_go(next.position, rest, home)
   })
 
