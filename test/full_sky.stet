@@ -31,6 +31,12 @@ fn main() {
 
   for pilot in pilots { await_text(pilot, "You land at kiln.") }
 
+  // Everyone hears of everyone's turnpoint, and the board fills up.
+  for pilot in pilots { pilot.add("launch lesson\nland barley\n".bytes) }
+  for pilot in pilots { await_text(pilot, "Result: lesson, 4.9 km.") }
+  for pilot in pilots { pilot.add("tasks\nboard\nboard lesson\n".bytes) }
+  for pilot in pilots { await_text(pilot, "  20. p") }
+
   // Each of these flights ends with a trace: one when its client stops sending, as nc does at the
   // end of its input, and the rest at the shutdown.
   for pilot in pilots { pilot.add("launch\n".bytes) }
