@@ -148,7 +148,10 @@ fn Club.pilots_in_the_air(self) -> Set<Text> {
   claim every name: Text { result.has(name) == (@flight_of(name) is not none) }
 
   names = @pilots.keys_where((_, pilot) => pilot.flight is not none)
-  prove every name in names { @pilots.get(name) is some(pilot) and pilot.flight is not none }
+  prove every name in names {
+    @pilots.get(name) is some(pilot) and pilot.flight is not none
+  }
+
   prove every name: Text {
     names.has(name) == (@pilots.get(name) is some(pilot) and pilot.flight is not none)
   }
