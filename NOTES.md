@@ -1,7 +1,10 @@
 # Notes
 
 ## Open questions
-None.
+- Should a briefing say anything of home when I have the height for the distance, but a hill is in the
+  way? Over ivy at 800 m the arrival height is 177 m, yet the glide hits the ridge. The final glide's
+  ticket would put home first there, and rule 2 forbids listing it. Rule 2 is kept, so home is neither
+  named nor counted until the glide clears.
 
 ## Rules that must always hold
 1. My glider gains energy only from rising air. No command or change of speed gives me any. A flight
@@ -19,6 +22,9 @@ None.
    order, and has no name twice.
 9. Nothing that anyone does worsens my result on a board, and it leaves only when 20 others rank
    ahead of it.
+10. The arrival height is my own glider's, at that moment, and is never more than a still-air glide
+    would leave me.
+11. A briefing names no field twice, and three at most.
 
 ## Other rules
 - The lesson is barley, gorse and larch, and the ridge is nettle, windmill and clover, each in that
@@ -54,8 +60,12 @@ None.
 - It's always daytime. Lift ends at 1600 m, air never sinks, and nothing collides in the air.
 - A shadow kills a column when it falls on the column's field.
 - Pilots see 5 km and storks 4 km, and hills hide nothing. Heights are seen to the nearest 50 m.
-- Every 15 ticks, a pilot in the air is sent the first four sightings, circlers first, and the three
-  nearest fields in reach.
+- Every 15 ticks, a pilot in the air is sent the first four sightings, circlers first, and up to
+  three fields in reach, with a count of the rest. If home is in reach it comes first, with its arrival
+  height, on every task and leg. The others are the nearest.
+- The arrival height is my altitude once I've settled at the best glide's speed, less home's 150 m,
+  less 1 m for each 20 m to the middle of home. That distance is rounded up to a metre, as it's flown,
+  and the height is shown rounded down to a metre, so it can be 0 m.
 - A name is 1 to 16 letters, in either case, and is held only while its pilot is connected. Anything
   else in place of a name closes the connection. After that, a bad line is only refused.
 - A flight ends with its connection. Its trace is sent first, after `quit`, the end of the client's
