@@ -82,6 +82,12 @@ pub fn height_to_spare(land: Land, glider: Glider, to: Point) -> Int? {
   if least > 0 { least } else { none }
 }
 
+// How far above that point a still-air glide would end, if no hill were in the way.
+pub fn arrival_height(land: Land, glider: Glider, to: Point) -> Int {
+  line = Line(glider.position, to)
+  clearance(land, line, glider.gliding_altitude(), line.length)
+}
+
 // The list is only a prediction. This flies the glide as a pilot would, to prove it a true one.
 pub fn lands_in_still_air(land: Land, start: Glider, to: Point) -> Bool {
   claim if glide_clears(land, start, to) { result }

@@ -1,5 +1,5 @@
 import ./glider { Pace }
-import ./valley { valley }
+import ./valley { home, valley }
 
 const origin = Point { east: 2000, north: 12_000 }
 const near = Field { name: "near", position: Point { east: 2000, north: 15_000 }, crop: :wheat }
@@ -37,6 +37,11 @@ test "a glider can land at the field it's over, if it has the height to gain spe
   expect listed(flat, Glider(near.position, 10 * metre)) == []
 }
 
+test "the arrival height is at the end of the glide, however close a ridge comes" {
+  high = gliding_from(1000 * metre)
+  expect arrival_height(with_ridge(740 * metre), high, far.position) == 500 * metre
+}
+
 type Height = Int where 1 <= it <= 1500
 
 test "the fields listed are just those that a glider really gets to in still air" (
@@ -54,4 +59,21 @@ test "the fields listed are just those that a glider really gets to in still air
   reached = valley.fields.filter(field => lands_in_still_air(valley, flier, field.position))
   expect Set.of(reachable_fields(valley, flier).map(found => found.field.name))
     == Set.of(reached.map(field => field.name))
+}
+
+test "the arrival height is what a glider really has left over home in still air" (
+  position: Point,
+  height: Height,
+  pace: Pace,
+) {
+  var flier = Glider(position, valley.ground(position) + height * metre)
+  if pace is :fast { flier.steer(:speed_up) }
+  if pace is not :circling { flier.steer(:fly_to(origin)) }
+  _ = flier.fly(valley, Air {})
+  if height_to_spare(valley, flier, home.position) is none { return }
+
+  promised = arrival_height(valley, flier, home.position)
+  flier.steer(:land_at(home.position))
+  while flier.fly(valley, Air {}) is :flying {}
+  expect flier.position == home.position and flier.altitude - 150 * metre == promised
 }
