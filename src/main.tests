@@ -128,9 +128,23 @@ test "a pilot is told which fields are in reach, and fewer as the height runs ou
     )
 
     briefings = log.lines().filter(line => line.starts_with("Fields in reach: "))
-    expect briefings[0] == "Fields in reach: home 131 m, gorse 3.0 km, larch 3.4 km and 15 more."
+    expect briefings[0]
+      == "Fields in reach: home 131 m (arrive 682 m up), gorse 3.0 km, larch 3.4 km and 15 more."
     expect briefings.last()
-      == "Fields in reach: gorse 2.9 km, larch 4.0 km, home 4.1 km and 11 more."
+      == "Fields in reach: home 4.1 km (arrive 395 m up), gorse 2.9 km, larch 4.0 km and 11 more."
+  })
+}
+
+test "pilots briefed at once each get their own arrival height, on every task" with scenarios {
+  with_server(() => {
+    names = ["ann", "bob", "cat"]
+    orders = ["launch lesson\ncircle", "launch ridge\nfly n", "launch tour\nfast\nfly s"]
+    for name in names { join(name) }
+    logs = tasks.map_index(3, i => send_until(names[i], "every 1\n{orders[i]}\n", " more.\n"))
+    for i, (altitude, distance, arrival) in [(853, 13, 689), (838, 119, 682), (794, 179, 672)] {
+      expect logs[i].contains("  {altitude} m, ")
+      expect logs[i].contains("Fields in reach: home {distance} m (arrive {arrival} m up), gorse ")
+    }
   })
 }
 

@@ -8,7 +8,7 @@ import ./glider { Order }
 import ./nature/air { Air }
 import ./nature/weather { Weather, only_a_turn_is_felt }
 import ./outbox { Outbox }
-import ./reach { are_fields_in_reach, reachable_fields }
+import ./reach { are_fields_in_reach, arrival_height, reachable_fields }
 import ./report
 import ./score { Result }
 import ./sighting { Sighting }
@@ -213,7 +213,7 @@ pub fn Pilot.brief(edit self, weather: Weather, traffic: [Sighting]) {
 }
 
 fn Pilot.read_instruments(edit self, here: Air, traffic: [Sighting]) {
-  claim before report.nearest_fields(shown) {
+  claim before report.fields_in_brief(shown, _, _) {
     old @flight is some(own) and are_fields_in_reach(shown, valley, own.glider)
   }
 
@@ -223,6 +223,7 @@ fn Pilot.read_instruments(edit self, here: Air, traffic: [Sighting]) {
   // The first briefing comes just after the launch.
   if flight.ticks % briefing_interval == 1 {
     @outbox.add(@view(traffic).list_sightings(sightings_in_briefing))
-    @outbox.add(report.nearest_fields(reachable_fields(valley, flight.glider)))
+    arrival = arrival_height(valley, flight.glider, home.position)
+    @outbox.add(report.fields_in_brief(reachable_fields(valley, flight.glider), home, arrival))
   }
 }

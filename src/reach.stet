@@ -5,6 +5,7 @@ import ./nature/geometry { Distance, Line, Point }
 import ./nature/land { Field, Land, metre }
 
 const leg_length = 400
+const shortlist_size = 3
 
 // `spare` is the least height that the glide has above the ground, anywhere along the way.
 pub data Reachable { field: Field, distance: Distance, spare: Int }
@@ -66,6 +67,15 @@ pub fn reachable_fields(land: Land, glider: Glider) -> List<Reachable> {
   prove are_fields_in_reach(found, land, glider)
   found.sort_by(listed => listed.distance)
   found
+}
+
+// The fields that a briefing names: home if it's in reach, and then the nearest of the others.
+// Having the height for the distance isn't enough, since a hill may be in the way.
+pub fn shortlist(reachable: [Reachable], home: Field) -> List<Reachable> {
+  var named = reachable.filter(listed => listed.field == home)
+    + reachable.filter(listed => listed.field != home)
+  named.truncate(shortlist_size)
+  named
 }
 
 // Returns none if a still-air glide to that point would meet the ground.

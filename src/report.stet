@@ -3,7 +3,7 @@ import ./flight { Event, Flight, Landing }
 import ./glider { Glider, Order }
 import ./nature/air { Air }
 import ./nature/geometry { Point, nearest_compass }
-import ./nature/land { Land }
+import ./nature/land { Field, Land }
 import ./reach { Reachable }
 import ./score { Result, Score }
 import ./task { Task, in_tenths }
@@ -43,12 +43,15 @@ pub fn fields(glider: Glider, reachable: [Reachable]) -> Text {
   "Fields in reach in still air:\n{rows.join("\n")}"
 }
 
-pub fn nearest_fields(reachable: [Reachable]) -> Text {
+pub fn fields_in_brief(reachable: [Reachable], home: Field, arrival_height: Int) -> Text {
   if reachable.is_empty() { return nothing_in_reach }
-  nearest =
-    reachable.first_items(3).map(listed => "{listed.field.name} {units.distance(listed.distance)}")
-  more = reachable.size - nearest.size
-  "Fields in reach: {nearest.join(", ")}{if more > 0 { " and {more} more" } else { "" }}."
+  named = reach.shortlist(reachable, home).map(listed => {
+    arrival = if listed.field == home { " (arrive {units.height(arrival_height)} up)" } else { "" }
+    "{listed.field.name} {units.distance(listed.distance)}{arrival}"
+  })
+
+  more = reachable.size - named.size
+  "Fields in reach: {named.join(", ")}{if more > 0 { " and {more} more" } else { "" }}."
 }
 
 pub fn task_list(tasks: [Task], home: Point) -> Text {
