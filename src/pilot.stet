@@ -12,7 +12,7 @@ import ./reach { are_fields_in_reach, arrival_height, reachable_fields }
 import ./report
 import ./score { Result }
 import ./sighting { Sighting }
-import ./valley { all_tasks, home, task_named, valley }
+import ./valley { all_tasks, field_names_differ, home, task_named, valley }
 import ./view { View }
 
 const briefing_interval = 15  // In ticks.
@@ -213,8 +213,12 @@ pub fn Pilot.brief(edit self, weather: Weather, traffic: [Sighting]) {
 }
 
 fn Pilot.read_instruments(edit self, here: Air, traffic: [Sighting]) {
-  claim before report.fields_in_brief(shown, _, _) {
-    old @flight is some(own) and are_fields_in_reach(shown, valley, own.glider)
+  claim before report.fields_in_brief(shown, goal, height) {
+    old @flight is some(own)
+      and are_fields_in_reach(shown, valley, own.glider)
+      and goal == home
+      and height == reach.height_left_at(valley, own.glider, home.position)
+      and every name: Text { reach.times_named(shown, name) <= 1 }
   }
 
   flight = @flight else return
@@ -223,6 +227,7 @@ fn Pilot.read_instruments(edit self, here: Air, traffic: [Sighting]) {
   // The first briefing comes just after the launch.
   if flight.ticks % briefing_interval == 1 {
     @outbox.add(@view(traffic).list_sightings(sightings_in_briefing))
+    proof field_names_differ()
     arrival = arrival_height(valley, flight.glider, home.position)
     @outbox.add(report.fields_in_brief(reachable_fields(valley, flight.glider), home, arrival))
   }

@@ -36,6 +36,11 @@ pub spec fn is_least_height(spare: Int, land: Land, glider: Glider, to: Point) -
     }
 }
 
+// How far above the ground that glide ends.
+pub spec fn height_left_at(land: Land, glider: Glider, to: Point) -> Int {
+  glider.gliding_altitude() - land.ground(to) - Line(glider.position, to).length * (metre / 20)
+}
+
 // Whether these are all the fields that this glider can reach, and no others.
 pub spec fn are_fields_in_reach(shown: [Reachable], land: Land, glider: Glider) -> Bool {
   (every listed in shown { glide_clears(land, glider, listed.field.position) })
@@ -44,9 +49,16 @@ pub spec fn are_fields_in_reach(shown: [Reachable], land: Land, glider: Glider) 
     }
 }
 
+pub spec fn times_named(shown: [Reachable], name: Text) -> Int {
+  shown.count(listed => listed.field.name == name)
+}
+
 // Nearest first.
 pub fn reachable_fields(land: Land, glider: Glider) -> List<Reachable> {
   claim are_fields_in_reach(result, land, glider)
+  claim every name: Text {
+    times_named(result, name) <= land.fields.count(field => field.name == name)
+  }
 
   // What's shown beside each field is true.
   claim every listed in result {
@@ -72,6 +84,13 @@ pub fn reachable_fields(land: Land, glider: Glider) -> List<Reachable> {
 // The fields that a briefing names: home if it's in reach, and then the nearest of the others.
 // Having the height for the distance isn't enough, since a hill may be in the way.
 pub fn shortlist(reachable: [Reachable], home: Field) -> List<Reachable> {
+  claim result.size == min(reachable.size, 3)
+  claim if reachable.any(listed => listed.field == home) { result.first()?.field == home }
+
+  // It adds no field that's out of reach, and repeats none.
+  claim every listed in result { reachable.has(listed) }
+  claim every name: Text { times_named(result, name) <= times_named(reachable, name) }
+
   var named = reachable.filter(listed => listed.field == home)
     + reachable.filter(listed => listed.field != home)
   named.truncate(shortlist_size)
@@ -94,6 +113,9 @@ pub fn height_to_spare(land: Land, glider: Glider, to: Point) -> Int? {
 
 // How far above that point a still-air glide would end, if no hill were in the way.
 pub fn arrival_height(land: Land, glider: Glider, to: Point) -> Int {
+  claim result == height_left_at(land, glider, to)
+  claim if glide_clears(land, glider, to) { result > 0 }
+
   line = Line(glider.position, to)
   clearance(land, line, glider.gliding_altitude(), line.length)
 }
