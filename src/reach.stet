@@ -121,18 +121,28 @@ pub fn arrival_height(land: Land, glider: Glider, to: Point) -> Int {
 }
 
 // The list is only a prediction. This flies the glide as a pilot would, to prove it a true one.
-pub fn lands_in_still_air(land: Land, start: Glider, to: Point) -> Bool {
-  claim if glide_clears(land, start, to) { result }
+// Returns the height that's left on arrival, or none if the glider doesn't get there.
+pub fn fly_in_still_air(land: Land, start: Glider, to: Point) -> Int? {
+  claim if glide_clears(land, start, to) {
+    result is some(height) and height == height_left_at(land, start, to)
+  }
+
   claim terminates
 
   var glider = copy start
   glider.steer(:land_at(to))
   loop {
     invariant if glide_clears(land, start, to) { glider.is_on_final_glide(land, to) }
+    invariant if glide_clears(land, start, to) and glider.course is some(course) {
+      glider.gliding_altitude() - glide_slope * (course.line.length - course.flown)
+        == land.ground(to) + height_left_at(land, start, to)
+    }
+
     decreases max(glider.energy(), 0)
 
     progress = glider.fly(land, Air {})
-    if progress is not :flying { return progress is :landed and glider.position == to }
+    if progress is :landed and glider.position == to { return glider.altitude - land.ground(to) }
+    if progress is not :flying { return none }
   }
 }
 

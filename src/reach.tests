@@ -56,7 +56,8 @@ test "the fields listed are just those that a glider really gets to in still air
     _ = flier.fly(valley, Air {})
   }
 
-  reached = valley.fields.filter(field => lands_in_still_air(valley, flier, field.position))
+  reached =
+    valley.fields.filter(field => fly_in_still_air(valley, flier, field.position) is not none)
   expect Set.of(reachable_fields(valley, flier).map(found => found.field.name))
     == Set.of(reached.map(field => field.name))
 }

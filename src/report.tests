@@ -139,7 +139,7 @@ test "a briefing's line of fields matches a plain model" (
   flier = glider_at(position, valley.ground(position) + height * metre, pace)
   reachable = reachable_fields(valley, flier)
   var named = List<Text>()
-  if reach.lands_in_still_air(valley, flier, home.position) {
+  if reach.fly_in_still_air(valley, flier, home.position) is not none {
     distance = position.distance_to(home.position)
     arrival = (flier.gliding_altitude() - 150 * metre - distance * metre / 20).floor_div(metre)
     named.push("home {units.distance(distance)} (arrive {arrival} m up)")
