@@ -41,3 +41,40 @@ All but the last two are already in README.md or NOTES.md.
   to 34% in seed 6's fourth hour, and to 33% in seed 4's eighteenth.
 - **Should a check make sure that storks notice gliders?** The code does show them the circling gliders.
   But a copy that showed them none passed `stet prove` and `stet test`.
+
+## 2027-01-08, at 1032a3b
+No new bug. The code is as the review above found it, so I looked where that one didn't. On the built server:
+- **Whole tasks.** 60 robots at a time, on three seeds, made 5,425 flights and completed 3,952, of all
+  three tasks. Over 2,300 were long enough for the trace to be thinned. No reading was missed, and the
+  times, the turnpoints and the boards fitted each pilot's own lines. The 597 distances scored at a field
+  fitted a separate model, to within the field's radius.
+- **The 30-minute silence,** in real time: on the ground, in the air, after a landing and with half a
+  line sent. Each ended on time, with one trace for each tow. A blank line starts the time again.
+- **Rude clients.** 499 that flood a taken name, nonsense or an endless line, and 495 that flood `look`,
+  `map`, `board`, `fields` or `land`. The sky kept time, and at a shutdown in the second kind of flood,
+  five quiet pilots all got their traces. So did 500 in the air at once.
+- **A full sky.** A newcomer took the seat of a client that had sent nothing or half a name, and never
+  that of a pilot, even one who had left a command half typed for 70 seconds.
+- **Odd moments.** The end of input in the middle of a line, a reader that stalls for 20 seconds and comes
+  back, 3,000 quick returns under one name, Ctrl-C, and a server that's paused for 12 seconds.
+- **Odd input.** Names such as `GET`, typing a byte at a time, courses off the map's edge, sightings of 24
+  gliders out to 5 km, 300 seeds, and odd values of `--tick` and `--seed`.
+
+In a scratch copy I ran the sky alone, for 11 hours' worth of ticks on each of six seeds. Some field within
+7 km of home had good lift again within about a minute, and storks did join a glider that circled in
+nothing. I also read the guards that could end the server, and saw no input that would fail one.
+
+I couldn't try the limit of half the seats for one Internet address. It doesn't apply on loopback, where
+one address took all 500, nor on a private network, by `stet doc listener.Options.max_per_address`.
+
+### The bug above is still open, and a silence shows it too
+With `--tick 1m`, send `ann`, `launch` and 400 `x`s with no newline, and keep reading. The readings should
+come, and after 30 minutes the trace and the goodbye, as they do with `fly a` in place of the `x`s. Nothing
+came after the reply to `launch`, and then the connection was reset.
+
+### For the owner to decide
+- **May a flock be shown where none of its storks is?** A sighting gives a flock's average place and
+  height, which neither README.md nor NOTES.md says. NOTES.md has only "Heights are seen to the nearest
+  50 m". In the runs of the sky, about 7% of circling flocks had no stork within 200 m of that height.
+  Nearly 2% had none within 300 m of that place, and the worst was 450 m off. Pilots go by both to aim
+  for a leaning column.
