@@ -1,6 +1,8 @@
 // These tests run the real main on a simulated network and clock.
+import net
 import tasks
 import server/scenarios { checkpoint, close, send_sigterm, wait, write_bytes, write_bytes_until }
+import ./units
 
 const greeting = "Circling With Storks. What's your name, pilot?\n"
 
@@ -230,6 +232,63 @@ test "an overlong line doesn't end a flight" with scenarios {
     join("ann")
     log = send_until("ann", "launch\n{"x".repeat(5000)}\nland kiln\n", "You land at kiln.")
     expect log.count("That line is too long.\n") == 1
+  })
+}
+
+fn reading_times(log: Str) -> List<Text> {
+  log.lines().filter(line => line.contains("above ground")).map(line => "{line[..5]}")
+}
+
+test "an unfinished long line doesn't hold back the readings, the trace or the result"
+    with scenarios {
+  with_server(() => {
+    paste = "x".repeat(each(258, 400, 100_000))
+    log = send_until("ann", "ann\nlaunch lesson\nland barley\n{paste}", "You land at barley.\n")
+    times = reading_times(log)
+    expect times == List.filled_by(21, index => units.clock(10s * (index + 1)))
+    expect log.contains("Landmarks rounded: barley.\nResult: lesson, 4.9 km.\n")
+    expect not log.contains("too long") and not log.contains("Say again?")
+  })
+}
+
+// Fails if the connection is reset.
+fn read_to_end(client: net.Conn) -> Text {
+  var received = List<u8>()
+  while client.next() is some(bytes) { received.extend(bytes) }
+  received.utf8_lossy()
+}
+
+type Ending = end_of_input | shutdown | silence
+
+test "an unfinished long line doesn't cost a flight its trace or its goodbye" with scenarios {
+  settings: List<Text> = ["--listen", "127.0.0.1:8090", "--tick", "1m", "--seed", "1"]
+  scenarios.run(main, settings: settings, () => {
+    client = net.connect("127.0.0.1", 8090)
+    client.add("ann\nlaunch\n{"x".repeat(400)}".bytes)
+    ending = each(Ending.all)
+    if ending is :end_of_input { Net.shutdown(client) }
+    wait(1s)
+    if ending is :shutdown { send_sigterm() }
+
+    log = read_to_end(client)
+    expect log.count("Landmarks rounded: ") == 1
+    expect reading_times(log).size == if ending is :silence { 15 } else { 0 }
+    expect log.cut_text("Landmarks rounded: none.\n").1 == match ending {
+      :end_of_input => ""
+      :shutdown => "The airfield is closing. Goodbye.\n"
+      :silence => "You've been silent for too long. Goodbye.\n"
+    }
+  })
+}
+
+test "a long line is refused when it's finished, and its end isn't obeyed" with scenarios {
+  with_server(() => {
+    _ = send_until("ann", "ann\nlaunch\n", "Fields in reach")
+    waiting = send_until("ann", " ".repeat(400), "00:30")
+    expect waiting.lines().map(line => line[..5]) == ["00:10", "00:20", "00:30"]
+    expect send("ann", "quit\ntour\n")
+      .starts_with("That line is too long.\nStill to round:\n  abbey, ")
+    _ = send_until("ann", "", "00:40")
   })
 }
 
