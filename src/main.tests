@@ -292,6 +292,93 @@ test "a long line is refused when it's finished, and its end isn't obeyed" with 
   })
 }
 
+// Returns what has arrived on a connection that's still open.
+fn read_so_far(client: net.Conn) -> Text {
+  var received = List<u8>()
+  loop {
+    bytes = tasks.limit_waits(100ms, () => client.next()) catch failure {
+      expect failure.cause == :timed_out
+      return received.utf8_lossy()
+    }
+
+    received.extend(bytes else panic("the connection was closed"))
+  }
+}
+
+table Keys        | text: Str {
+  letter          | "x"
+  space           | " "
+  carriage_return | "\r"
+  accent          | "é"
+  quit            | "quit"
+  steer           | " fly n"
+}
+
+type Repeats = Int where 1 <= it <= 600
+
+// Some typing, and then either a newline if the line is too long by now, or else a tick's pause.
+data Burst { keys: Keys, repeats: Repeats, ends_long_line: Bool }
+
+type Typing = List<Burst> where it.size <= 12
+
+// They fly side by side, and bob just adds a space to his own line whenever ann types.
+test "whatever ann leaves unfinished or has refused, she's sent just what bob is, and as soon" (
+  typing: Typing,
+  ending: Ending,
+) with scenarios {
+  settings: List<Text> = ["--listen", "127.0.0.1:8090", "--tick", "1m", "--seed", "1"]
+  scenarios.run(main, settings: settings, () => {
+    (ann, bob) = (net.connect("127.0.0.1", 8090), net.connect("127.0.0.1", 8090))
+    ann.add("ann\nevery 1\nlaunch\n".bytes)
+    bob.add("bob\nevery 1\nlaunch\n".bytes)
+    expect read_so_far(ann).contains("The tow") and read_so_far(bob).contains("The tow")
+
+    var line = ""
+    for burst in typing {
+      text = burst.keys.text.repeat(burst.repeats)
+      line += text
+      ann.add(text.bytes)
+      bob.add(" ".bytes)
+      if burst.ends_long_line and line.trim_suffix("\r").size > 256 {
+        ann.add("\n".bytes)
+        expect read_so_far(ann) == "That line is too long.\n"
+        line = ""
+      } else {
+        wait(1m)
+        expected = read_so_far(bob).replace("ann's", "bob's")
+        expect reading_times(expected).size == 1
+        expect read_so_far(ann) == expected
+      }
+    }
+
+    if ending is :shutdown { send_sigterm() }
+    if ending is :end_of_input {
+      Net.shutdown(ann)
+      Net.shutdown(bob)
+    }
+
+    farewell = read_to_end(bob).replace("ann's", "bob's")
+    expect farewell.count("Landmarks rounded: ") == 1
+    expect read_to_end(ann) == farewell
+  })
+}
+
+test "a line may have 256 bytes and no more, however it ends and wherever it's split"
+    with scenarios {
+  with_server(() => {
+    join("ann")
+    size = each(256..=259)
+    line = "circle".pad_start(size) + each("\n", "\r\n")
+    for split in 250..line.size {
+      expect send("ann", line[..split]) == ""
+      expect send("ann", line[split..] + "every 2\n").lines() == [
+        if size == 256 { "Launch first." } else { "That line is too long." },
+        "A reading every 2 ticks.",
+      ]
+    }
+  })
+}
+
 test "pilots who steer at once each steer only their own glider" with scenarios {
   with_server(() => {
     names = ["ann", "bob", "cat"]
