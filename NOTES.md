@@ -25,6 +25,8 @@
 10. The arrival height is my own glider's, at that moment, and is never more than a still-air glide
     would leave me.
 11. A briefing names no field twice, and three at most.
+12. While I keep reading, no unfinished line of mine holds back my messages or costs me my trace.
+13. A refused line changes nothing in my flight.
 
 ## Other rules
 - The lesson is barley, gorse and larch, and the ridge is nettle, windmill and clover, each in that
@@ -68,6 +70,9 @@
   and the height is shown rounded down to a metre, so it can be 0 m.
 - A name is 1 to 16 letters, in either case, and is held only while its pilot is connected. Anything
   else in place of a name closes the connection. After that, a bad line is only refused.
+- A line has at most 256 bytes, without its ending. A pilot's longer line is refused once, when its
+  newline comes, and until then it counts as a half-typed command. In place of a name, it closes the
+  connection at once.
 - A flight ends with its connection. Its trace is sent first, after `quit`, the end of the client's
   input, a long silence or a shutdown. A client that has stopped reading gets none.
 - A flight that's cut short has no result, even if it would have landed while its last lines were

@@ -61,13 +61,14 @@ fn send_last_outbox(edit connection: listener.Connection, name: Str) {
 }
 
 fn serve_pilot(edit connection: listener.Connection, name: Str) {
+  var is_in_long_line = false
   loop {
     outbox = shared_state.change(SharedClub, (state, _) => state.take_outbox(name))
     connection.send(outbox.text)
     if outbox.is_last { return }
 
     connection.mark_idle()
-    line = read_line_or_output(edit connection, name) else continue
+    line = read_line_or_output(edit connection, name, edit is_in_long_line) else continue
     if line.trim().is_empty() { continue }
 
     // A slip of the fingers mustn't end a flight.
@@ -80,17 +81,28 @@ fn serve_pilot(edit connection: listener.Connection, name: Str) {
   }
 }
 
-// Returns none if there's no line to act on yet, because there's something to send first.
-fn read_line_or_output(edit connection: listener.Connection, name: Str) -> List<u8>? {
-  connection.read_line_or(
+// Returns none if there's no line to act on yet. It never waits while there's something to send, so
+// a line that's too long is dropped over many calls, and `is_in_long_line` is true until it ends.
+fn read_line_or_output(
+  edit connection: listener.Connection,
+  name: Str,
+  edit is_in_long_line: Bool,
+) -> List<u8>? {
+  line = connection.read_line_or(
     max_line_size,
     club.output_signal(name),
     () => shared_state.read(SharedClub, state => state.has_output(name)),
   ) catch :too_long {
-    connection.skip_line()
-    connection.send("That line is too long.\n")
-    none
+    // One byte is left, so that the listener treats this like any other half-typed command.
+    connection.skip(connection.buffered().find_or_end('\n') - 1)
+    is_in_long_line = true
+    return none
   }
+
+  if line is none or not is_in_long_line { return line }
+  is_in_long_line = false
+  connection.send("That line is too long.\n")
+  none
 }
 
 // A line that isn't a name ends the connection, since the client may speak some other protocol.
