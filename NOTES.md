@@ -27,6 +27,7 @@
 11. A briefing names no field twice, and three at most.
 12. While I keep reading, no unfinished line of mine holds back my messages or costs me my trace.
 13. A refused line changes nothing in my flight.
+14. The storks are shown exactly the gliders that are circling.
 
 ## Other rules
 - The lesson is barley, gorse and larch, and the ridge is nettle, windmill and clover, each in that

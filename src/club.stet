@@ -129,9 +129,9 @@ pub fn Club.advance(edit self, edit tx: Tx) {
     }
   }
 
-  // The storks are only shown gliders that really are circling.
+  // The storks are shown exactly the gliders that are circling.
   claim before Sky.advance(circling_gliders: spots) {
-    every spot in spots { (old self).has_glider_circling_at(spot) }
+    every spot: Point { spots.has(spot) == (old self).has_glider_circling_at(spot) }
   }
 
   flying = @pilots_in_the_air()
@@ -227,11 +227,15 @@ fn Club.traffic(self) -> List<Sighting> { sighting.flocks(@sky.storks) + @glider
 
 // These are sorted, so that a seed's flights don't depend on the table's order.
 fn Club.gliders(self) -> List<Sighting> {
-  @pilots.keys()
-    .sorted()
-    .filter_map(
-      name => @pilots.at(name).flight.map(flight => sighting.of_glider(name, flight.glider))
-    )
+  claim every spot: Point {
+    result.any(seen => seen.is_circling and seen.position == spot) == @has_glider_circling_at(spot)
+  }
+
+  names = @pilots.keys().sorted()
+  prove every name: Text { names.has(name) == @pilots.has(name) }
+  names.filter_map(
+    name => @pilots.at(name).flight.map(flight => sighting.of_glider(name, flight.glider))
+  )
 }
 
 fn Club.tell_others(edit self, edit tx: Tx, source: Str, line: Str) {

@@ -169,6 +169,18 @@ fn Club.land_everyone(edit self) {
   while not @pilots_in_the_air().is_empty() { @advance(edit tx) }
 }
 
+test "a glider that circles changes where the storks go" {
+  var circled = club_of(["ann"]), empty = club_of(["ann"]), tx = Tx.for_test()
+  _ = circled.type_line("ann", "launch")
+  for _ in 0..60 {
+    circled.advance(edit tx)
+    empty.advance(edit tx)
+  }
+
+  expect circled.sky.storks.map(bird => bird.position)
+    != empty.sky.storks.map(bird => bird.position)
+}
+
 type Parting = quit | end_of_input | falling_behind
 
 // The pilot never leaves here, as if the last lines were slow to send.

@@ -48,6 +48,12 @@ pub fn Sky.advance(edit self, land: Land, circling_gliders: [Point]) {
 }
 
 fn all_circlers(storks: [Stork], circling_gliders: [Point]) -> List<Point> {
+  claim every spot: Point {
+    result.has(spot)
+      == (circling_gliders.has(spot)
+        or any bird in storks { bird.is_circling() and bird.position == spot })
+  }
+
   storks.filter(bird => bird.is_circling()).map(bird => bird.position) + circling_gliders
 }
 

@@ -29,7 +29,8 @@ test "a stork that feels and sees nothing never circles, and flaps to stay up" {
 
 test "a stork joins the nearest circler, even in dead air" {
   lure = perch.toward(90, 800)
-  seen = Senses { ..nothing, circlers: [perch.toward(270, 2000), lure] }
+  var seen = Senses { ..nothing, circlers: [perch.toward(270, 2000), lure] }
+  if each(false, true) { seen.circlers.reverse() }
   bird = stork_at(500 * metre).after_ticks(10, seen)
   expect bird.is_circling()
   expect bird.position.is_within(100, lure)
