@@ -137,6 +137,19 @@ test "a pilot is told which fields are in reach, and fewer as the height runs ou
   })
 }
 
+test "the reply to fields is nearest first, and not by the height to spare" with scenarios {
+  with_server(() => {
+    join("ann")
+    rows = send("ann", "launch\nfields\n").lines().filter(line => line.ends_with(" to spare"))
+    expect rows.filter_map(row => row.words().first()).join(" ")
+      == "home gorse larch kiln barley flax clover nettle quince millet poppy dell ash rye vetch oats thistle yarrow"
+    expect rows[11..13] == [
+      "  dell     wheat    8.3 km at 127 SE   195 m to spare",
+      "  ash      wheat    8.9 km at 230 SW   240 m to spare",
+    ]
+  })
+}
+
 test "pilots briefed at once each get their own arrival height, on every task" with scenarios {
   with_server(() => {
     names = ["ann", "bob", "cat"]

@@ -1,6 +1,7 @@
 import random
 import ./nature/air { tick_seconds }
-import ./nature/geometry { Bearing, Distance }
+import ./nature/geometry { Bearing, Distance, Point }
+import ./nature/land { Field }
 
 type Wait = Int where 0 <= it <= 40
 type Place = Int where 0 <= it < 25
@@ -39,4 +40,18 @@ test "whatever a pilot does, the glider stays above ground and gains no more tha
       pilot.brief(weather, [])
     }
   }
+}
+
+test "wherever the glider is, the reply to fields has each one in reach, nearest first" (
+  position: Point,
+) {
+  var flight = Flight(valley, Field { ..home, position }, all_tasks[0])
+  rows = carry_out(edit flight, :fields).lines()[1..]
+  shown =
+    rows.filter_map(row => valley.fields.first_where(field => row.starts_with("  {field.name} ")))
+  in_reach = valley.fields.filter(
+    field => reach.height_to_spare(valley, flight.glider, field.position) is not none
+  )
+  expect rows.size == in_reach.size and in_reach.all(field => shown.has(field))
+  expect shown.map(field => position.distance_to(field.position)).is_sorted()
 }
