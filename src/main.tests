@@ -453,6 +453,8 @@ test "a pilot is only disconnected after half an hour of silence" with scenarios
   })
 }
 
+const too_late = "You didn't sign in within a minute. Goodbye.\n"
+
 test "a client without a name loses its seat after a minute, whatever it sends" with scenarios {
   with_server(() => {
     join("ann")
@@ -464,8 +466,28 @@ test "a client without a name loses its seat after a minute, whatever it sends" 
 
     wait(11s)
     farewell = write_bytes("nameless", "", 1s)
-    expect farewell.bytes() == "You've been silent for too long. Goodbye.\n"
+    expect farewell.bytes() == too_late
     expect farewell.is_closed()
+  })
+}
+
+test "clients that run out of time for a name together are each told just that" with scenarios {
+  with_server(() => {
+    join("ann")
+    clients = List.filled_by(3, _ => net.connect("127.0.0.1", 8090))
+    start = Clock.monotonic()
+    clients[1].add("b".bytes)
+    for _ in 0..6 {
+      clients[0].add("ann\n".bytes)
+      wait(10s)
+    }
+
+    for i, refusals in [6, 0, 0] {
+      expect read_to_end(clients[i])
+        == greeting + "That name is taken. Try another.\n".repeat(refusals) + too_late
+    }
+
+    expect Clock.monotonic() - start < 61s
   })
 }
 
