@@ -491,6 +491,36 @@ test "clients that run out of time for a name together are each told just that" 
   })
 }
 
+// After a pause, the client sends this many more bytes of "ann\nann\nann\n…".
+data Attempt { pause_ms: Int, size: Int } where 0 <= pause_ms <= 60_000 and 1 <= size <= 100
+
+type Attempts = List<Attempt> where it.size <= 20
+
+test "whatever a client without a name sends, and whenever, its minute ends with the right goodbye" (
+  attempts: Attempts,
+) with scenarios {
+  scenarios.run(main, settings: ["--listen", "127.0.0.1:8090", "--tick", "1m"], () => {
+    join("ann")
+    client = net.connect("127.0.0.1", 8090)
+    deadline = Clock.monotonic() + 1m
+    names = "ann\n".repeat(500)
+    var sent = 0, sent_in_time = 0
+    for attempt in attempts {
+      _ = tasks.sleep(min(Duration.from_ms(attempt.pause_ms), deadline - Clock.monotonic()))
+      client.add(names[sent..sent + attempt.size].bytes)
+      sent += attempt.size
+      if Clock.monotonic() < deadline { sent_in_time = sent }
+    }
+
+    // A name that comes at the very end of the minute may be answered or not.
+    log = read_to_end(client)
+    refusals = log.count("That name is taken.")
+    expect sent_in_time / 4 <= refusals <= sent / 4
+    expect log == greeting + "That name is taken. Try another.\n".repeat(refusals) + too_late
+    expect deadline <= Clock.monotonic() < deadline + 1s
+  })
+}
+
 // Then the next client takes the last seat.
 fn with_one_seat_left(scenario: fn()) {
   scenarios.run(main, settings: ["--listen", "127.0.0.1:8090", "--tick", "1m"], () => {
@@ -527,6 +557,27 @@ test "whatever a client without a name sends or reads, its seat is free after a 
 
     wait(start + 62s - Clock.monotonic())
     join("bob")
+  })
+}
+
+test "a client without a name can't keep its seat by typing on after its goodbye" with scenarios {
+  with_one_seat_left(() => {
+    client = net.connect("127.0.0.1", 8090)
+    for _ in 0..610 {
+      _ = Net.write(client, "ann\n")
+      wait(100ms)
+    }
+
+    join("bob")
+  })
+}
+
+test "a silent client whose seat is taken early isn't told that its minute ran out" with scenarios {
+  with_one_seat_left(() => {
+    expect receive("nameless") == greeting
+    wait(10s)
+    join("bob")
+    expect receive("nameless") == "The sky is full. Try again later.\n"
   })
 }
 
