@@ -80,6 +80,8 @@
   being sent. For a client that's too far behind, it's cut short from the moment that it's 128 KB behind.
 - The sky holds 500 connections. One is closed after a minute without a name, whatever it does
   meanwhile, 30 minutes without input, a minute without reading, or once it's 128 KB behind.
+- A client whose minute for a name runs out is told that it didn't sign in within a minute, whatever it
+  sent, unless it has stopped reading. Only a pilot is told of being silent for too long.
 - When the sky is full, a newcomer can take the seat of a client that hasn't yet given any name. Once
   it's three quarters full, one Internet address gets no more than half of the seats.
 - Ticks keep to a timetable. Up to five late ones are played at once, and after a longer stall the

@@ -19,7 +19,7 @@ const time_to_give_name = 1m
 const pilot_idle_timeout = 30m
 
 // A shutdown waits for this, so it's short.
-const time_to_send_trace = 2s
+const time_to_send_last_lines = 2s
 
 pub const options: listener.Options = listener.Options {
   max_connections: max_pilots,
@@ -42,22 +42,25 @@ pub fn handle_connection(edit connection: listener.Connection) {
   claim before club.Club.take_outbox(name: pilot) { club.Club.join(name: pilot) returned true }
   claim before club.Club.take_last_outbox(name: pilot) { club.Club.join(name: pilot) returned true }
 
-  member = tasks.limit_waits(time_to_give_name, () => sign_in(edit connection)) else return
+  member = sign_in_on_time(edit connection) else return
   connection.idle_timeout = pilot_idle_timeout
   serve_pilot(edit connection, member.name) catch reason {
     // After these, the client may still be reading.
     if reason is :idle | :draining | :closed {
-      tasks.uncanceled(time_to_send_trace, () => send_last_outbox(edit connection, member.name))
+      outbox = shared_state.change(SharedClub, (state, _) => state.take_last_outbox(member.name))
+      send_last_lines(edit connection, outbox.text)
     }
 
     fail reason
   }
 }
 
-fn send_last_outbox(edit connection: listener.Connection, name: Str) {
-  connection.send(shared_state.change(SharedClub, (state, _) => state.take_last_outbox(name)).text)
-  connection.flush()
-  connection.mark_idle()
+fn send_last_lines(edit connection: listener.Connection, text: Str) {
+  tasks.uncanceled(time_to_send_last_lines, () => {
+    connection.send(text)
+    connection.flush()
+    connection.mark_idle()
+  })
 }
 
 fn serve_pilot(edit connection: listener.Connection, name: Str) {
@@ -103,6 +106,16 @@ fn read_line_or_output(
   is_in_long_line = false
   connection.send("That line is too long.\n")
   none
+}
+
+fn sign_in_on_time(edit connection: listener.Connection) -> Member? {
+  tasks.limit_waits(time_to_give_name, () => sign_in(edit connection)) catch :idle {
+    send_last_lines(edit connection, "You didn't sign in within a minute. Goodbye.\n")
+
+    // This reason gets no second goodbye. After a plain return, the listener would keep the
+    // connection for several more seconds if its client went on typing.
+    fail listener.EndReason.closed
+  }
 }
 
 // A line that isn't a name ends the connection, since the client may speak some other protocol.
