@@ -119,6 +119,19 @@ test "an unknown place leaves the course as it was" with scenarios {
   })
 }
 
+test "a mistyped bearing isn't taken for a place, on the ground or in the air" with scenarios {
+  with_server(() => {
+    join("ann")
+    slip = "fly {each("361", "-5", "12.5", "999999999999999999999999")}\n"
+    expect send("ann", slip) == "Say again? Type help for the commands.\n"
+    expect send("ann", "launch\n{slip}fly nowhere\nfly 360\n").lines().last_items(3) == [
+      "Say again? Type help for the commands.",
+      "There's no such place. See the map.",
+      "Gliding 15.6 km at 000 N.",
+    ]
+  })
+}
+
 test "a pilot is told which fields are in reach, and fewer as the height runs out" with scenarios {
   with_server(() => {
     join("ann")
