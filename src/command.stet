@@ -106,3 +106,13 @@ test "a command that's out of range or out of shape is refused" {
   expect parse("fly n 99999999999999999999999") is none
   expect parse([0xff]) is none
 }
+
+test "a word with a digit in it is flown only if it's a number from 0 to 360" (number: Int) {
+  (prefix, suffix) = (each("", "+", "n", "é"), each("", ".5", "°", "ash"))
+  request = parse("fly {prefix}{number}{suffix}")
+  if prefix + suffix == "" and 0 <= number <= 360 {
+    expect request == :in_flight(:fly_toward(number % 360, 48_000))
+  } else {
+    expect request is none
+  }
+}

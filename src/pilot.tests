@@ -55,3 +55,9 @@ test "wherever the glider is, the reply to fields has each one in reach, nearest
   expect rows.size == in_reach.size and in_reach.all(field => shown.has(field))
   expect shown.map(field => position.distance_to(field.position)).is_sorted()
 }
+
+test "every field and landmark can be flown to by its name" {
+  for name in valley.fields.map(field => field.name) + valley.landmarks.map(mark => mark.name) {
+    expect command.parse("fly {name}") == :in_flight(:fly_to(name))
+  }
+}
