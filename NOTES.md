@@ -52,6 +52,8 @@
 - Only the boards outlast a connection, and they last until the server stops. Whoever signs in under
   a name flies for its row.
 - The list of fields is for still air and the best glide, whatever the wind or `fast`.
+- If the one word after `fly` has a digit from 0 to 9 in it and isn't a bearing, it's a mistyped
+  command and not an unknown place, in the air or on the ground.
 - Commands aren't rationed.
 - A glider that meets the ground within 300 m of a field's middle has landed at that field. Anywhere
   else, it comes down in open country. Either way, the pilot can launch again at once.

@@ -68,7 +68,7 @@ pub fn parse(line: [u8]) -> Command? {
 fn parse_in_flight(words: [Str]) -> InFlight? {
   match words {
     ["fly", word] if parse_bearing(word) is some(bearing) => :fly_toward(bearing, all_the_way)
-    ["fly", place] => :fly_to(place)
+    ["fly", place] if not place.bytes.any(byte => byte.is_digit()) => :fly_to(place)
     ["fly", word, metres] => {
       :fly_toward(try parse_bearing(word), try Distance.of(try metres.parse_digits(10)))
     }
