@@ -132,6 +132,17 @@ test "a mistyped bearing isn't taken for a place, on the ground or in the air" w
   })
 }
 
+test "a flight is just the same after any kind of refused line" with scenarios {
+  with_server(() => {
+    join("ann")
+    long = "circle".pad_end(400)
+    refused =
+      each("", "fly 361", "fly n -5", "fast 1", "fly moon", "land abbey", "launch ridge", long[..])
+    log = send_until("ann", "launch\nland kiln\n{refused}\n", "Result: tour, 3.1 km.\n")
+    expect log.contains("You flew 3.6 km in 02:45, climbed 57 m and reached 850 m.\n")
+  })
+}
+
 test "a pilot is told which fields are in reach, and fewer as the height runs out" with scenarios {
   with_server(() => {
     join("ann")
