@@ -1,10 +1,7 @@
 # Notes
 
 ## Open questions
-- Should a briefing say anything of home when I have the height for the distance, but a hill is in the
-  way? Over ivy at 800 m the arrival height is 177 m, yet the glide hits the ridge. The final glide's
-  ticket would put home first there, and rule 2 forbids listing it. Rule 2 is kept, so home is neither
-  named nor counted until the glide clears.
+None.
 
 ## Rules that must always hold
 1. My glider gains energy only from rising air. No command or change of speed gives me any. A flight
@@ -67,7 +64,8 @@
 - Pilots see 5 km and storks 4 km, and hills hide nothing. Heights are seen to the nearest 50 m.
 - Every 15 ticks, a pilot in the air is sent the first four sightings, circlers first, and up to
   three fields in reach, with a count of the rest. If home is in reach it comes first, with its arrival
-  height, on every task and leg. The others are the nearest.
+  height, on every task and leg. The others are the nearest. Home is neither named nor counted while a
+  hill is in the way.
 - The arrival height is my altitude once I've settled at the best glide's speed, less home's 150 m,
   less 1 m for each 20 m to the middle of home. That distance is rounded up to a metre, as it's flown,
   and the height is shown rounded down to a metre, so it can be 0 m.
