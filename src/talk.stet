@@ -27,6 +27,9 @@ pub const options: listener.Options = listener.Options {
   memory_per_connection: 2 * max_outbox_size,
   shutdown_timeout: 4s,
   limits: tasks.Limits { cpu: :per_slice(10s), memory: 16 << 20 },
+
+  // In an overload, that queue holds up busy connections for seconds while their gliders fly on.
+  queues_new_callers: false,
 }
 
 // However a connection ends, its Member is dropped, and that frees the name.
