@@ -1,7 +1,9 @@
 // These tests run the real main on a simulated network and clock.
 import net
 import tasks
-import server/scenarios { checkpoint, close, send_sigterm, wait, write_bytes, write_bytes_until }
+import server/scenarios {
+  checkpoint, close, run_command, send_sigterm, wait, write_bytes, write_bytes_until,
+}
 import ./units
 
 const greeting = "Circling With Storks. What's your name, pilot?\n"
@@ -736,5 +738,86 @@ test "pilots who land the same distance at once are placed alphabetically" with 
       expect logs[i].contains("You're {place} on the tour board.\n")
       expect logs[i].count(" leads ") == if place == "1st" { 0 } else { 1 }
     }
+  })
+}
+
+test "each short form gets just the reply of its command" with scenarios {
+  with_server(() => {
+    join("ann")
+    _ = send("ann", "launch\n")
+    (short, whole) = each(
+      ("l", "look"),
+      ("m", "map"),
+      ("f", "fields"),
+      ("t", "tour"),
+      ("c", "circle"),
+      ("?", "help"),
+    )
+    reply = send("ann", "{whole}\n")
+    expect not reply.is_empty() and not reply.contains("Say again?")
+    expect send("ann", "{short}\n") == reply
+  })
+}
+
+test "on the ground, a pilot can look and set the readings, but has no fields or turnpoints"
+    with scenarios {
+  with_server(() => {
+    join("ann")
+    expect send("ann", "look\n")
+      .starts_with("The ground below is in sunshine. The wind is 2.6 m/s from the W.\n")
+    expect send("ann", "fields\ntour\nevery 1\n")
+      == "Launch first.\nLaunch first.\nA reading every 1 tick.\n"
+  })
+}
+
+test "each order is answered with what the glider will do" with scenarios {
+  with_server(() => {
+    join("ann")
+    _ = send("ann", "launch\n")
+    expect send("ann", "fly home\nslow\nland kiln\n").lines() == [
+      "Gliding right here.",
+      "You'll glide at the speed that goes farthest.",
+      "Heading in to land, 3.6 km at 308 NW. In still air you have 509 m to spare.",
+    ]
+  })
+}
+
+test "land slows the glider, and fast speeds it up again" with scenarios {
+  with_server(() => {
+    join("ann")
+    (orders, summary) = each(
+      ("fast\nland kiln", "You flew 3.6 km in 02:45, climbed 57 m and reached 850 m.\n"),
+      ("land kiln\nfast", "You flew 3.6 km in 01:50, climbed 10 m and reached 850 m.\n"),
+    )
+    expect send_until("ann", "launch\n{orders}\n", "Result: tour, 3.1 km.\n").contains(summary)
+  })
+}
+
+test "a name may have 16 letters" with scenarios { with_server(() => join("abcdefghijklmnop")) }
+
+test "a long line in place of a name closes the connection at once" with scenarios {
+  with_server(() => {
+    (size, ending, goodbye) = each(
+      (256, "\n", "A name is 1 to 16 letters, from a to z. Goodbye.\n"),
+      (257, "\n", "That line is too long. Goodbye.\n"),
+      (400, "", "That line is too long. Goodbye.\n"),
+    )
+    reply = write_bytes("a", "x".repeat(size) + ending, 1s)
+    expect reply.bytes() == greeting + goodbye
+    expect reply.is_closed()
+  })
+}
+
+test "the server doesn't start with a bad option, or on a port that's in use" with scenarios {
+  with_server(() => {
+    (arguments, exit_code, complaint) = each(
+      ("--listen 127.0.0.1:8091 --tick 0s", 2, "has to be at least 1ms"),
+      ("", 2, "--listen"),
+      ("--listen 127.0.0.1:8090", 1, "in use"),
+    )
+    second = run_command("{arguments} --seed 1")
+    expect second.exit_code == exit_code
+    expect second.stderr.contains(complaint)
+    expect not (second.stdout + second.stderr).contains("listening on")
   })
 }
