@@ -4,29 +4,26 @@ import tasks
 import server/scenarios {
   checkpoint, close, run_command, send_sigterm, wait, write_bytes, write_bytes_until,
 }
+import ./scenes/client {
+  connect, greeting, join, read_so_far, read_to_end, reading_times, receive, send, send_until,
+}
 import ./units
 
-const greeting = "Circling With Storks. What's your name, pilot?\n"
+const address = "127.0.0.1:{scenarios.port}"
 
-fn with_server(scenario: fn()) {
-  scenarios.run(main, settings: ["--listen", "127.0.0.1:8090", "--seed", "1"], scenario)
+fn with_options(options: [Str], scene: fn()) {
+  scenarios.run(main, settings: ["--listen", address] + options, scene)
 }
 
-// Sends text on the named connection, which stays open, and returns what arrives within a second.
-fn send(connection: Str, text: Str) -> Text {
-  write_bytes(connection, text, 1s).bytes().utf8_lossy()
+// The places, heights and times that the scenes expect are those of this seed's day.
+pub fn with_server(scene: fn()) { with_options(["--seed", "1"], scene) }
+
+// At this pace, half an hour of silence is just 30 ticks, and a glider is still up.
+pub fn with_slow_server(scene: fn()) { with_options(["--seed", "1", "--tick", "1m"], scene) }
+
+test "the server picks a day for itself if it's given no seed" with scenarios {
+  with_options([], () => join("ann"))
 }
-
-fn receive(connection: Str) -> Text { send(connection, "") }
-
-// Sends text, and returns all that arrives until `wanted` has.
-fn send_until(connection: Str, text: Str, wanted: Str) -> Text {
-  reply = write_bytes_until(connection, text, 10m, so_far => so_far.bytes().contains(wanted))
-  expect reply.bytes().contains(wanted)
-  reply.bytes().utf8_lossy()
-}
-
-fn join(name: Str) { expect send(name, "{name}\n").contains("Welcome, {name}.") }
 
 test "a name is held until its pilot leaves" with scenarios {
   with_server(() => {
@@ -106,8 +103,7 @@ test "a pilot chooses how often readings come" with scenarios {
   with_server(() => {
     join("ann")
     log = send_until("ann", "every 6\nlaunch\n", "01:30")
-    expect log.lines().filter(line => line.contains("above ground")).map(line => line[..5])
-      == ["00:30", "01:00", "01:30"]
+    expect reading_times(log) == ["00:30", "01:00", "01:30"]
   })
 }
 
@@ -235,10 +231,8 @@ test "a pilot who's in the air at a shutdown gets the trace before the goodbye" 
 
 type Parting = quit | shutdown | silence
 
-// At this pace, half an hour of silence is just 30 ticks, and a glider is still up.
 test "however the server parts with a pilot, each tow has had one trace" with scenarios {
-  settings: List<Text> = ["--listen", "127.0.0.1:8090", "--tick", "1m", "--seed", "1"]
-  scenarios.run(main, settings: settings, () => {
+  with_slow_server(() => {
     join("ann")
     var log = send("ann", each("", "launch\nland home\n"))
     wait(2m)
@@ -274,10 +268,6 @@ test "an overlong line doesn't end a flight" with scenarios {
   })
 }
 
-fn reading_times(log: Str) -> List<Text> {
-  log.lines().filter(line => line.contains("above ground")).map(line => "{line[..5]}")
-}
-
 test "an unfinished long line doesn't hold back the readings, the trace or the result"
     with scenarios {
   with_server(() => {
@@ -290,19 +280,11 @@ test "an unfinished long line doesn't hold back the readings, the trace or the r
   })
 }
 
-// Fails if the connection is reset.
-fn read_to_end(client: net.Conn) -> Text {
-  var received = List<u8>()
-  while client.next() is some(bytes) { received.extend(bytes) }
-  received.utf8_lossy()
-}
-
 type Ending = end_of_input | shutdown | silence
 
 test "an unfinished long line doesn't cost a flight its trace or its goodbye" with scenarios {
-  settings: List<Text> = ["--listen", "127.0.0.1:8090", "--tick", "1m", "--seed", "1"]
-  scenarios.run(main, settings: settings, () => {
-    client = net.connect("127.0.0.1", 8090)
+  with_slow_server(() => {
+    client = connect()
     client.add("ann\nlaunch\n{"x".repeat(400)}".bytes)
     ending = each(Ending.all)
     if ending is :end_of_input { Net.shutdown(client) }
@@ -331,19 +313,6 @@ test "a long line is refused when it's finished, and its end isn't obeyed" with 
   })
 }
 
-// Returns what has arrived on a connection that's still open.
-fn read_so_far(client: net.Conn) -> Text {
-  var received = List<u8>()
-  loop {
-    bytes = tasks.limit_waits(100ms, () => client.next()) catch failure {
-      expect failure.cause == :timed_out
-      return received.utf8_lossy()
-    }
-
-    received.extend(bytes else panic("the connection was closed"))
-  }
-}
-
 table Keys        | text: Str {
   letter          | "x"
   space           | " "
@@ -365,9 +334,8 @@ test "whatever ann leaves unfinished or has refused, she's sent just what bob is
   typing: Typing,
   ending: Ending,
 ) with scenarios {
-  settings: List<Text> = ["--listen", "127.0.0.1:8090", "--tick", "1m", "--seed", "1"]
-  scenarios.run(main, settings: settings, () => {
-    (ann, bob) = (net.connect("127.0.0.1", 8090), net.connect("127.0.0.1", 8090))
+  with_slow_server(() => {
+    (ann, bob) = (connect(), connect())
     ann.add("ann\nevery 1\nlaunch\n".bytes)
     bob.add("bob\nevery 1\nlaunch\n".bytes)
     expect read_so_far(ann).contains("The tow") and read_so_far(bob).contains("The tow")
@@ -470,7 +438,7 @@ test "a client that floods commands and reads the replies gets them all, and cha
 }
 
 test "a pilot is only disconnected after half an hour of silence" with scenarios {
-  scenarios.run(main, settings: ["--listen", "127.0.0.1:8090", "--tick", "1m"], () => {
+  with_slow_server(() => {
     join("ann")
     wait(29m)
     expect receive("ann") == ""
@@ -500,7 +468,7 @@ test "a client without a name loses its seat after a minute, whatever it sends" 
 test "clients that run out of time for a name together are each told just that" with scenarios {
   with_server(() => {
     join("ann")
-    clients = List.filled_by(3, _ => net.connect("127.0.0.1", 8090))
+    clients = List.filled_by(3, _ => connect())
     start = Clock.monotonic()
     clients[1].add("b".bytes)
     for _ in 0..6 {
@@ -525,9 +493,9 @@ type Attempts = List<Attempt> where it.size <= 20
 test "whatever a client without a name sends, and whenever, its minute ends with the right goodbye" (
   attempts: Attempts,
 ) with scenarios {
-  scenarios.run(main, settings: ["--listen", "127.0.0.1:8090", "--tick", "1m"], () => {
+  with_slow_server(() => {
     join("ann")
-    client = net.connect("127.0.0.1", 8090)
+    client = connect()
     deadline = Clock.monotonic() + 1m
     names = "ann\n".repeat(500)
     var sent = 0, sent_in_time = 0
@@ -549,7 +517,7 @@ test "whatever a client without a name sends, and whenever, its minute ends with
 
 // Then the next client takes the last seat.
 fn with_one_seat_left(scenario: fn()) {
-  scenarios.run(main, settings: ["--listen", "127.0.0.1:8090", "--tick", "1m"], () => {
+  with_slow_server(() => {
     join("ann")
     for index in 0..498 {
       join("p{Char(u8('a' + index / 26))}{Char(u8('a' + index % 26))}")
@@ -588,7 +556,7 @@ test "whatever a client without a name sends or reads, its seat is free after a 
 
 test "a client without a name can't keep its seat by typing on after its goodbye" with scenarios {
   with_one_seat_left(() => {
-    client = net.connect("127.0.0.1", 8090)
+    client = connect()
     for _ in 0..610 {
       _ = Net.write(client, "ann\n")
       wait(100ms)
@@ -813,7 +781,7 @@ test "the server doesn't start with a bad option, or on a port that's in use" wi
     (arguments, exit_code, complaint) = each(
       ("--listen 127.0.0.1:8091 --tick 0s", 2, "has to be at least 1ms"),
       ("", 2, "--listen"),
-      ("--listen 127.0.0.1:8090", 1, "in use"),
+      ("--listen {address}"[..], 1, "in use"),
     )
     second = run_command("{arguments} --seed 1")
     expect second.exit_code == exit_code
