@@ -5,7 +5,8 @@ import server/scenarios {
   checkpoint, close, run_command, send_sigterm, wait, write_bytes, write_bytes_until,
 }
 import ./scenes/client {
-  connect, greeting, join, read_so_far, read_to_end, reading_times, receive, send, send_until,
+  Parting, connect, greeting, join, read_so_far, read_to_end, reading_times, receive, send,
+  send_until,
 }
 import ./units
 
@@ -229,20 +230,18 @@ test "a pilot who's in the air at a shutdown gets the trace before the goodbye" 
   })
 }
 
-type Parting = quit | shutdown | silence
-
-test "however the server parts with a pilot, each tow has had one trace" with scenarios {
+test "however a connection ends, each tow has had one trace, and the goodbye comes last"
+    with scenarios {
   with_slow_server(() => {
-    join("ann")
-    var log = send("ann", each("", "launch\nland home\n"))
+    clients = [connect()]
+    clients[0].add("ann\n{each("", "launch\nland home\n")}".bytes)
     wait(2m)
-    log += send("ann", each("", "launch\n", "launch\nland ash\n", "launch\nfly ab"))
+    clients[0].add(each("", "launch\n", "launch\nland ash\n", "launch\nfly ab").bytes)
     parting = each(Parting.all)
-    if parting is :shutdown { send_sigterm() }
-    if parting is :silence { wait(30m) }
+    parting.begin(clients)
 
-    log += send_until("ann", if parting is :quit { "\nquit\n" } else { "" }, "Goodbye.\n")
-    expect log.ends_with("Goodbye.\n")
+    log = read_to_end(clients[0])
+    expect log.ends_with(parting.goodbye)
     expect log.count("Landmarks rounded: ") == log.count("The tow lets you go")
   })
 }
@@ -280,25 +279,17 @@ test "an unfinished long line doesn't hold back the readings, the trace or the r
   })
 }
 
-type Ending = end_of_input | shutdown | silence
-
 test "an unfinished long line doesn't cost a flight its trace or its goodbye" with scenarios {
   with_slow_server(() => {
-    client = connect()
-    client.add("ann\nlaunch\n{"x".repeat(400)}".bytes)
-    ending = each(Ending.all)
-    if ending is :end_of_input { Net.shutdown(client) }
-    wait(1s)
-    if ending is :shutdown { send_sigterm() }
+    clients = [connect()]
+    clients[0].add("ann\nlaunch\n{"x".repeat(400)}".bytes)
+    parting = each(Parting.all)
+    parting.begin(clients)
 
-    log = read_to_end(client)
+    log = read_to_end(clients[0])
     expect log.count("Landmarks rounded: ") == 1
-    expect reading_times(log).size == if ending is :silence { 15 } else { 0 }
-    expect log.cut_text("Landmarks rounded: none.\n").1 == match ending {
-      :end_of_input => ""
-      :shutdown => "The airfield is closing. Goodbye.\n"
-      :silence => "You've been silent for too long. Goodbye.\n"
-    }
+    expect reading_times(log).size == if parting is :silence { 15 } else { 0 }
+    expect log.cut_text("Landmarks rounded: none.\n").1 == parting.goodbye
   })
 }
 
@@ -329,13 +320,17 @@ data Burst { keys: Keys, repeats: Repeats, ends_long_line: Bool }
 
 type Typing = List<Burst> where it.size <= 12
 
+// To type quit, a pilot would have to finish the line.
+type WordlessParting = Parting where it is not :quit
+
 // They fly side by side, and bob just adds a space to his own line whenever ann types.
 test "whatever ann leaves unfinished or has refused, she's sent just what bob is, and as soon" (
   typing: Typing,
-  ending: Ending,
+  parting: WordlessParting,
 ) with scenarios {
   with_slow_server(() => {
-    (ann, bob) = (connect(), connect())
+    clients = [connect(), connect()]
+    [ann, bob] = clients
     ann.add("ann\nevery 1\nlaunch\n".bytes)
     bob.add("bob\nevery 1\nlaunch\n".bytes)
     expect read_so_far(ann).contains("The tow") and read_so_far(bob).contains("The tow")
@@ -358,12 +353,7 @@ test "whatever ann leaves unfinished or has refused, she's sent just what bob is
       }
     }
 
-    if ending is :shutdown { send_sigterm() }
-    if ending is :end_of_input {
-      Net.shutdown(ann)
-      Net.shutdown(bob)
-    }
-
+    parting.begin(clients)
     farewell = read_to_end(bob).replace("ann's", "bob's")
     expect farewell.count("Landmarks rounded: ") == 1
     expect read_to_end(ann) == farewell

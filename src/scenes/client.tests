@@ -2,7 +2,7 @@
 // they first use it. Those that need to half close one, or to see just how it ends, use `connect`.
 import net
 import tasks
-import server/scenarios { write_bytes, write_bytes_until }
+import server/scenarios { send_sigterm, wait, write_bytes, write_bytes_until }
 
 pub const greeting = "Circling With Storks. What's your name, pilot?\n"
 
@@ -46,4 +46,25 @@ pub fn read_to_end(client: net.Conn) -> Text {
 
 pub fn reading_times(log: Str) -> List<Text> {
   log.lines().filter(line => line.contains("above ground")).map(line => "{line[..5]}")
+}
+
+// The ways for a connection to end while its pilot is still reading.
+pub table Parting | goodbye: Str {
+  quit            | "Goodbye.\n"
+  end_of_input    | ""
+  shutdown        | "The airfield is closing. Goodbye.\n"
+  silence         | "You've been silent for too long. Goodbye.\n"
+}
+
+// A silence passes while the scene reads on, in `read_to_end`.
+pub fn Parting.begin(self, clients: [net.Conn]) {
+  match self {
+    :quit => for client in clients { client.add("\nquit\n".bytes) }
+    :end_of_input => for client in clients { Net.shutdown(client) }
+    :shutdown => {
+      wait(1s)  // This lets the server read what it has been sent.
+      send_sigterm()
+    }
+    :silence => {}
+  }
 }
