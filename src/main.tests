@@ -30,7 +30,7 @@ test "a name is held until its pilot leaves" with scenarios {
   with_server(() => {
     expect receive("first") == greeting
     expect send("first", " Ann\r\n").starts_with("Welcome, ann. Pilots here: 1.")
-    expect send("second", "ann\n") == greeting + "That name is taken. Try another.\n"
+    expect send("second", "ann\n") == greeting + name_taken
 
     close("first")
     wait(1s)
@@ -437,41 +437,29 @@ test "a pilot is only disconnected after half an hour of silence" with scenarios
   })
 }
 
+const name_taken = "That name is taken. Try another.\n"
 const too_late = "You didn't sign in within a minute. Goodbye.\n"
 
-test "a client without a name loses its seat after a minute, whatever it sends" with scenarios {
+test "clients that stall together each have their whole minute, and are then told just that"
+    with scenarios {
   with_server(() => {
     join("ann")
-    stalling = each("", "ann\n", "b")
-    for _ in 0..5 {
-      expect not write_bytes("nameless", stalling, 1s).is_closed()
-      wait(10s)
-    }
-
-    wait(11s)
-    farewell = write_bytes("nameless", "", 1s)
-    expect farewell.bytes() == too_late
-    expect farewell.is_closed()
-  })
-}
-
-test "clients that run out of time for a name together are each told just that" with scenarios {
-  with_server(() => {
-    join("ann")
-    clients = List.filled_by(3, _ => connect())
+    stalls = [("ann\n", name_taken), ("b", ""), ("", "")]
+    clients = stalls.map(_ => connect())
     start = Clock.monotonic()
-    clients[1].add("b".bytes)
-    for _ in 0..6 {
-      clients[0].add("ann\n".bytes)
-      wait(10s)
+    for client in clients { expect read_so_far(client) == greeting }
+
+    for round in 1..=each(1, 6) {
+      for i, (typed, reply) in stalls {
+        clients[i].add(typed.bytes)
+        expect read_so_far(clients[i]) == reply
+      }
+
+      wait(start + 10s * round - Clock.monotonic())
     }
 
-    for i, refusals in [6, 0, 0] {
-      expect read_to_end(clients[i])
-        == greeting + "That name is taken. Try another.\n".repeat(refusals) + too_late
-    }
-
-    expect Clock.monotonic() - start < 61s
+    for client in clients { expect read_to_end(client) == too_late }
+    expect 1m <= Clock.monotonic() - start < 61s
   })
 }
 
@@ -500,40 +488,34 @@ test "whatever a client without a name sends, and whenever, its minute ends with
     log = read_to_end(client)
     refusals = log.count("That name is taken.")
     expect sent_in_time / 4 <= refusals <= sent / 4
-    expect log == greeting + "That name is taken. Try another.\n".repeat(refusals) + too_late
+    expect log == greeting + name_taken.repeat(refusals) + too_late
     expect deadline <= Clock.monotonic() < deadline + 1s
   })
 }
 
-// Then the next client takes the last seat.
-fn with_one_seat_left(scenario: fn()) {
+const seats = 500
+
+// Ann has one seat, and other pilots have all the rest but one, which the next client takes.
+fn with_one_seat_left(scene: fn()) {
   with_slow_server(() => {
     join("ann")
-    for index in 0..498 {
+    for index in 0..seats - 2 {
       join("p{Char(u8('a' + index / 26))}{Char(u8('a' + index % 26))}")
     }
 
-    scenario()
+    scene()
   })
 }
 
-test "a client without a name can't keep its seat by leaving the refusals unread" with scenarios {
-  with_one_seat_left(() => {
-    expect receive("nameless") == greeting
-    wait(50s)
-    _ = write_bytes("nameless", "ann\n".repeat(5000), 0s)
-    wait(15s)
-    join("bob")
-  })
-}
-
+// The refusals of 5000 names are more than a connection holds, so unread, they block the server's
+// sends.
 test "whatever a client without a name sends or reads, its seat is free after a minute"
     with scenarios {
   set_time_limit(120s)
   with_one_seat_left(() => {
     expect receive("nameless") == greeting
     start = Clock.monotonic()
-    wait(each(10s, 55s))
+    wait(each(10s, 50s, 55s))
     stalling = "ann\n".repeat(each(1, 5000)) + each("", "b")
     time_spent_reading = each(0s, 1s)
     _ = write_bytes("nameless", stalling, time_spent_reading)
@@ -547,7 +529,10 @@ test "whatever a client without a name sends or reads, its seat is free after a 
 test "a client without a name can't keep its seat by typing on after its goodbye" with scenarios {
   with_one_seat_left(() => {
     client = connect()
-    for _ in 0..610 {
+
+    // It's still typing a second after its minute is up.
+    until = Clock.monotonic() + 61s
+    while Clock.monotonic() < until {
       _ = Net.write(client, "ann\n")
       wait(100ms)
     }
