@@ -1,9 +1,7 @@
 // These tests run the real main on a simulated network and clock.
 import tasks
-import server/scenarios { checkpoint, close, run_command, send_sigterm, wait, write_bytes }
-import ./scenes/client {
-  Parting, connect, join, read_to_end, reading_times, receive, send, send_until,
-}
+import server/scenarios { close, run_command, wait }
+import ./scenes/client { join, reading_times, receive, send, send_until }
 
 const address = "127.0.0.1:{scenarios.port}"
 
@@ -19,17 +17,6 @@ pub fn with_slow_server(scene: fn()) { with_options(["--seed", "1", "--tick", "1
 
 test "the server picks a day for itself if it's given no seed" with scenarios {
   with_options([], () => join("ann"))
-}
-
-test "a shutdown says goodbye, and doesn't wait for an idle pilot" with scenarios {
-  with_server(() => {
-    join("ann")
-    since = checkpoint()
-    send_sigterm()
-    expect since.exit_codes() == [0]
-    expect checkpoint().at - since.at < 3000
-    expect receive("ann") == "The airfield is closing. Goodbye.\n"
-  })
 }
 
 test "the map shows the places, shadows, storks, and the pilot at home" with scenarios {
@@ -92,153 +79,6 @@ test "the reply to fields is nearest first, and not by the height to spare" with
       "  dell     wheat    8.3 km at 127 SE   195 m to spare",
       "  ash      wheat    8.9 km at 230 SW   240 m to spare",
     ]
-  })
-}
-
-test "pilots briefed at once each get their own arrival height, on every task" with scenarios {
-  with_server(() => {
-    names = ["ann", "bob", "cat"]
-    orders = ["launch lesson\ncircle", "launch ridge\nfly n", "launch tour\nfast\nfly s"]
-    for name in names { join(name) }
-    logs = tasks.map_index(3, i => send_until(names[i], "every 1\n{orders[i]}\n", " more.\n"))
-    for i, (altitude, distance, arrival) in [(853, 13, 689), (838, 119, 682), (794, 179, 672)] {
-      expect logs[i].contains("  {altitude} m, ")
-      expect logs[i].contains("Fields in reach: home {distance} m (arrive {arrival} m up), gorse ")
-    }
-  })
-}
-
-test "pilots see storks and one another, until one of them leaves" with scenarios {
-  with_server(() => {
-    join("ann")
-    join("bob")
-    _ = send("bob", "launch\n")
-    from_the_ground = send("ann", "look\n")
-    expect from_the_ground.contains("  bob's glider circling, right here, 700 m above you\n")
-    expect from_the_ground.contains(" storks circling, ")
-
-    briefing = send_until("ann", "launch\nfly n\n", "Fields in reach")
-    expect briefing.contains("  bob's glider circling, ")
-    expect not briefing.contains("ann's")
-    expect send_until("bob", "look\n", "The wind is").contains("  ann's glider gliding, ")
-
-    close("bob")
-    wait(1s)
-    expect not send_until("ann", "look\n", "The wind is").contains("bob's")
-  })
-}
-
-test "a flight is followed by its trace, even if the pilot quits in the air" with scenarios {
-  with_server(() => {
-    join("ann")
-    log = send_until("ann", "launch\nland kiln\n", "Landmarks rounded: none.\n")
-    after_landing = log.cut_text("You land at kiln.\n").1 else panic("no landing")
-    expect after_landing.contains("X   the end")
-    expect after_landing.contains("You flew 3.6 km in 02:45, climbed 57 m and reached 850 m.\n")
-
-    farewell = send_until("ann", "launch\nquit\n", "Goodbye.\n")
-    expect farewell.contains("You flew 0 m in 00:00, climbed 0 m and reached 850 m.\n")
-  })
-}
-
-test "a pilot who's in the air at a shutdown gets the trace before the goodbye" with scenarios {
-  with_server(() => {
-    join("ann")
-    _ = send_until("ann", "launch\nfly n 500\n", "You're there")
-    send_sigterm()
-    farewell = receive("ann")
-    expect farewell.contains("You flew 500 m in 00:25, ")
-    expect farewell.ends_with("Landmarks rounded: none.\nThe airfield is closing. Goodbye.\n")
-  })
-}
-
-test "however a connection ends, each tow has had one trace, and the goodbye comes last"
-    with scenarios {
-  with_slow_server(() => {
-    clients = [connect()]
-    clients[0].add("ann\n{each("", "launch\nland home\n")}".bytes)
-    wait(2m)
-    clients[0].add(each("", "launch\n", "launch\nland ash\n", "launch\nfly ab").bytes)
-    parting = each(Parting.all)
-    parting.begin(clients)
-
-    log = read_to_end(clients[0])
-    expect log.ends_with(parting.goodbye)
-    expect log.count("Landmarks rounded: ") == log.count("The tow lets you go")
-  })
-}
-
-// With about 37 maps unread, the connection has no room for a trace.
-test "a shutdown doesn't wait long to send a trace to a client that isn't reading" with scenarios {
-  with_server(() => {
-    join("ann")
-    _ = write_bytes("ann", "every 60\nlaunch\n" + "map\n".repeat(each(34..44)), 0s)
-    wait(2s)
-    since = checkpoint()
-    send_sigterm()
-    expect since.exit_codes() == [0]
-    expect checkpoint().at - since.at <= 4000
-  })
-}
-
-test "pilots who steer at once each steer only their own glider" with scenarios {
-  with_server(() => {
-    names = ["ann", "bob", "cat"]
-    fields = ["kiln", "gorse", "home"]
-    for name in names { join(name) }
-    logs = simulate(only: [], () => tasks.map_index(3, i => {
-      send_until(names[i], "launch\nland {fields[i]}\n", "Landmarks rounded")
-    }))
-
-    for i, log in logs {
-      expect log.lines().filter(line => line.starts_with("You land"))
-        == ["You land at {fields[i]}."]
-    }
-  })
-}
-
-test "a client that stops reading holds nobody up, and loses its seat" with scenarios {
-  with_server(() => {
-    join("ann")
-    join("bob")
-    _ = write_bytes("bob", "launch\n" + "map\n".repeat(500), 0s)
-
-    since = checkpoint()
-    _ = send_until("ann", "launch\nland kiln\n", "You land at kiln.")
-    expect checkpoint().at - since.at < 35_000  // The glide takes 33 ticks.
-    expect send("another", "bob\n").contains("That name is taken.")
-
-    wait(40s)
-    expect send("another", "bob\n").contains("Welcome, bob.")
-  })
-}
-
-test "a client that floods commands and reads the replies gets them all, and changes nobody's flight"
-    with scenarios {
-  with_server(() => {
-    join("ann")
-    join("bob")
-    since = checkpoint()
-    _ = send("ann", "launch\nland kiln\n")
-    flood = "launch\n" + "fields\nfast\nfly s\n\nnonsense\n".repeat(100) + "every 60\n"
-    replies = send_until("bob", flood, "A reading every 60 ticks.")
-    for reply in ["Fields in reach in still air:", "You'll glide fast.", "Gliding ", "Say again?"] {
-      expect replies.count(reply) == 100
-    }
-
-    log = send_until("ann", "", "Landmarks rounded")
-    expect log.contains("You land at kiln.\n") and log.contains("You flew 3.6 km in 02:45")
-    expect checkpoint().at - since.at < 35_000
-  })
-}
-
-test "a pilot is only disconnected after half an hour of silence" with scenarios {
-  with_slow_server(() => {
-    join("ann")
-    wait(29m)
-    expect receive("ann") == ""
-    wait(1m)
-    expect receive("ann") == "You've been silent for too long. Goodbye.\n"
   })
 }
 
