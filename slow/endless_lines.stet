@@ -1,40 +1,33 @@
 // Fills the built server with pilots who each send an endless line, and checks that none of them is
-// kept waiting for a reading. It's run with the program's path in PROGRAM and a free port in PORT.
-import exec
+// kept waiting for a reading. After `stet build`, run it by
+//
+//     PROGRAM=tmp/main PORT=9000 stet run slow/endless_lines.stet
 import net
-import settings
 import tasks
-
-const max_pilots = 500
+import /test/harness { Server, await_text, max_pilots, pilot_name, start_server }
 
 // Whether an overload holds anyone up depends on how it begins, so it's begun several times.
 const rounds = 8
 
 // A reading is due every half second, and each round is 24 ticks.
-const tick = "250ms"
+const tick = 250ms
 const last_reading = "02:00  "
 const longest_gap = 2s
 
 fn main() {
-  program = Env.get("PROGRAM") else panic("PROGRAM isn't set")
-  port = settings.port("PORT") else panic("PORT isn't set")
-  command =
-    exec.any_program(program, ["--listen", "127.0.0.1:{port}", "--tick", tick, "--seed", "1"])
   for _ in 0..rounds {
-    :started(server) = exec.start(command, exec.Start { output: :pipe, error: :inherit })
-      else panic("the server didn't start")
-    if Exec.stream(server, :output)?.next() is none { panic("the server didn't start") }
-    fly_while_pasting(port)
-    if exec.stop(server, :term, 10s) is not :exited(0) { panic("the server didn't stop cleanly") }
+    server = start_server(tick)
+    fly_while_pasting(server)
+    server.stop()
   }
 }
 
-fn fly_while_pasting(port: net.Port) {
+fn fly_while_pasting(server: Server) {
   var pilots = List<net.Conn>()
   for index in 0..max_pilots {
-    pilot = net.connect("127.0.0.1", port)
-    pilot.add("p{Char(u8('a' + index / 26))}{Char(u8('a' + index % 26))}\nlaunch\n".bytes)
-    await_text(pilot, "The tow lets you go")
+    pilot = server.connect()
+    pilot.add("{pilot_name(index)}\nlaunch\n".bytes)
+    await_text(pilot, "The tow lets you go", longest_gap)
     pilots.push(pilot)
   }
 
@@ -42,18 +35,10 @@ fn fly_while_pasting(port: net.Port) {
   _ = tasks.map_index(
     max_pilots,
     index => tasks.cancel_when(
-      () => await_text(pilots[index], last_reading),
+      () => await_text(pilots[index], last_reading, longest_gap),
       () => {
         while Net.write(pilots[index], piece) is :sent {}
       },
     ),
   )
-}
-
-fn await_text(pilot: net.Conn, wanted: Str) {
-  var received = List<u8>()
-  while not received.contains(wanted) {
-    bytes = tasks.limit_waits(longest_gap, () => pilot.next())
-    received.extend(bytes else panic("the connection ended too soon"))
-  }
 }

@@ -1,31 +1,21 @@
 // Fills the built server with clients that send commands as fast as it takes them, and read the
 // replies. One more pilot times the sky. A scene can't show this, since work takes no time there.
-import exec
 import net
-import settings
 import tasks
+import ./harness { Server, await_text, max_pilots, pilot_name, start_server }
 
-const flooder_count = 499
+const flooder_count = max_pilots - 1
 
 // The sky is timed over 48 ticks, which should take 12 s.
-const tick = "250ms"
+const tick = 250ms
 const last_reading = "04:00  "
 const time_allowed = 14s
 
 fn main() {
-  program = Env.get("PROGRAM") else panic("PROGRAM isn't set")
-  port = settings.port("PORT") else panic("PORT isn't set")
-  command =
-    exec.any_program(program, ["--listen", "127.0.0.1:{port}", "--tick", tick, "--seed", "1"])
-  :started(server) = exec.start(command, exec.Start { output: :pipe, error: :inherit })
-    else panic("the server didn't start")
-  if Exec.stream(server, :output)?.next() is none { panic("the server didn't start") }
-
-  ann = sign_in(port, "ann")
+  server = start_server(tick)
+  ann = sign_in(server, "ann")
   var flooders = List<net.Conn>()
-  for index in 0..flooder_count {
-    flooders.push(sign_in(port, "p{Char(u8('a' + index / 26))}{Char(u8('a' + index % 26))}"))
-  }
+  for index in 0..flooder_count { flooders.push(sign_in(server, pilot_name(index))) }
 
   taken = tasks.cancel_when(
     () => time_a_flight(ann),
@@ -38,11 +28,11 @@ fn main() {
 
   Console.print("48 ticks took {taken}")
   if taken > time_allowed { panic("the flood held up the sky") }
-  if exec.stop(server, :term, 10s) is not :exited(0) { panic("the server didn't stop cleanly") }
+  server.stop()
 }
 
-fn sign_in(port: net.Port, name: Str) -> net.Conn {
-  pilot = net.connect("127.0.0.1", port)
+fn sign_in(server: Server, name: Str) -> net.Conn {
+  pilot = server.connect()
   pilot.add("{name}\n".bytes)
   await_text(pilot, "Type launch to begin")
   pilot
@@ -74,13 +64,5 @@ fn flood(pilot: net.Conn, index: Int) {
   loop {
     pilot.add(batch.bytes)
     await_text(pilot, "A reading every 60")
-  }
-}
-
-fn await_text(pilot: net.Conn, wanted: Str) {
-  var received = List<u8>()
-  while not received.contains(wanted) {
-    received = copy received.last_items(wanted.size)
-    received.extend(pilot.next() else panic("the connection ended too soon"))
   }
 }
