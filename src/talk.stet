@@ -5,10 +5,10 @@ import tasks
 import server/listener
 import ./club { SharedClub }
 import ./command
+import ./line_reader { LineReader, max_line_size }
 import ./outbox { max_outbox_size }
 
 const max_pilots = 500
-const max_line_size = 256
 const max_name_size = 16
 
 // This is for all of a client's tries and our replies together, so it can't hold a seat by
@@ -67,48 +67,28 @@ fn send_last_lines(edit connection: listener.Connection, text: Str) {
 }
 
 fn serve_pilot(edit connection: listener.Connection, name: Str) {
-  var is_in_long_line = false
+  var reader = LineReader(name)
   loop {
     outbox = shared_state.change(SharedClub, (state, _) => state.take_outbox(name))
     connection.send(outbox.text)
     if outbox.is_last { return }
 
     connection.mark_idle()
-    line = read_line_or_output(edit connection, name, edit is_in_long_line) else continue
-    if line.trim().is_empty() { continue }
-
-    // A slip of the fingers mustn't end a flight.
-    request = command.parse(line) else {
-      connection.send("Say again? Type help for the commands.\n")
-      continue
+    match reader.next(edit connection) {
+      :line(line) => obey_line(edit connection, name, line)
+      :end_of_long_line => connection.send("That line is too long.\n")
+      :output_waiting | :part_of_long_line => {}
     }
-
-    shared_state.change(SharedClub, (state, tx) => state.obey(edit tx, name, request))
   }
 }
 
-// Returns none if there's no line to act on yet. It never waits while there's something to send, so
-// a line that's too long is dropped over many calls, and `is_in_long_line` is true until it ends.
-fn read_line_or_output(
-  edit connection: listener.Connection,
-  name: Str,
-  edit is_in_long_line: Bool,
-) -> List<u8>? {
-  line = connection.read_line_or(
-    max_line_size,
-    club.output_signal(name),
-    () => shared_state.read(SharedClub, state => state.has_output(name)),
-  ) catch :too_long {
-    // One byte is left, so that the listener treats this like any other half-typed command.
-    connection.skip(connection.buffered().find_or_end('\n') - 1)
-    is_in_long_line = true
-    return none
-  }
+fn obey_line(edit connection: listener.Connection, name: Str, line: [u8]) {
+  if line.trim().is_empty() { return }
 
-  if line is none or not is_in_long_line { return line }
-  is_in_long_line = false
-  connection.send("That line is too long.\n")
-  none
+  // A slip of the fingers mustn't end a flight.
+  request =
+    command.parse(line) else return connection.send("Say again? Type help for the commands.\n")
+  shared_state.change(SharedClub, (state, tx) => state.obey(edit tx, name, request))
 }
 
 fn sign_in_on_time(edit connection: listener.Connection) -> Member? {
