@@ -21,6 +21,10 @@ const pilot_idle_timeout = 30m
 // A shutdown waits for this, so it's short.
 const time_to_send_last_lines = 2s
 
+const not_a_name = "A name is 1 to {max_name_size} letters, from a to z. Goodbye.\n"
+const too_late = "You didn't sign in within a minute. Goodbye.\n"
+const too_quiet = "You've been silent for too long. Goodbye.\n"
+
 pub const options: listener.Options = listener.Options {
   max_connections: max_pilots,
   files_per_connection: 0,
@@ -39,13 +43,28 @@ fn leave(name: Str) {
   shared_state.change(SharedClub, (state, _) => state.leave(name))
 }
 
+// This and `send_goodbye` decide how a connection ends. After a return, the listener just closes
+// it. After a failure, it calls `send_goodbye` first.
 pub fn handle_connection(edit connection: listener.Connection) {
   // A connection only commands, and only hears, the pilot that it signed in.
   claim before club.Club.obey(name: pilot) { club.Club.join(name: pilot) returned true }
   claim before club.Club.take_outbox(name: pilot) { club.Club.join(name: pilot) returned true }
   claim before club.Club.take_last_outbox(name: pilot) { club.Club.join(name: pilot) returned true }
 
-  member = sign_in_on_time(edit connection) else return
+  signed_in = tasks.limit_waits(time_to_give_name, () => {
+    member = sign_in(edit connection)
+
+    // There's no second try, since the client may speak some other protocol.
+    if member is none { connection.send(not_a_name) }
+    member
+  }) catch reason {
+    if reason is :idle { send_last_lines(edit connection, too_late) }
+
+    // This mustn't return, or a late client that went on typing would keep its seat for longer.
+    fail reason
+  }
+
+  member = signed_in else return
   connection.idle_timeout = pilot_idle_timeout
   serve_pilot(edit connection, member.name) catch reason {
     // After these, the client may still be reading.
@@ -54,7 +73,18 @@ pub fn handle_connection(edit connection: listener.Connection) {
       send_last_lines(edit connection, outbox.text)
     }
 
+    if reason is :idle { send_last_lines(edit connection, too_quiet) }
     fail reason
+  }
+}
+
+pub fn send_goodbye(socket: net.Conn, reason: listener.EndReason) {
+  match reason {
+    :full => _ = Net.write(socket, "The sky is full. Try again later.\n")
+    :draining => _ = Net.write(socket, "The airfield is closing. Goodbye.\n")
+    :too_long => _ = Net.write(socket, "That line is too long. Goodbye.\n")
+    :idle => {}  // It has been said, since only handle_connection knows which time ran out.
+    :stopped(_) | :closed | :aborted => {}
   }
 }
 
@@ -66,6 +96,32 @@ fn send_last_lines(edit connection: listener.Connection, text: Str) {
   })
 }
 
+// Asks until it's given a name that's free. Returns none for a line that isn't a name.
+fn sign_in(edit connection: listener.Connection) -> Member? {
+  // Asking for a name that's taken doesn't sign its holder out.
+  claim if succeeds { club.Club.leave never called }
+  claim if succeeds and result is some(member) { club.Club.join(name: member.name) returned true }
+
+  connection.send("Circling With Storks. What's your name, pilot?\n")
+  loop {
+    connection.mark_idle()
+    name = try parse_name(connection.read_line(max_line_size))
+    if shared_state.change(SharedClub, (state, tx) => state.join(edit tx, name)) {
+      return Member { name }
+    }
+
+    connection.send("That name is taken. Try another.\n")
+  }
+}
+
+// Other pilots are shown the name, so it mustn't be able to pass for anything else.
+fn parse_name(line: [u8]) -> Text? {
+  name = (try line.utf8()).trim().lower_ascii()
+  is_name = 1 <= name.size <= max_name_size and name.bytes.all(byte => byte is 'a'..='z')
+  if is_name { name } else { none }
+}
+
+// Returns once the outbox has ended with a goodbye of its own, after `quit` or an overflow.
 fn serve_pilot(edit connection: listener.Connection, name: Str) {
   var reader = LineReader(name)
   loop {
@@ -89,54 +145,4 @@ fn obey_line(edit connection: listener.Connection, name: Str, line: [u8]) {
   request =
     command.parse(line) else return connection.send("Say again? Type help for the commands.\n")
   shared_state.change(SharedClub, (state, tx) => state.obey(edit tx, name, request))
-}
-
-fn sign_in_on_time(edit connection: listener.Connection) -> Member? {
-  tasks.limit_waits(time_to_give_name, () => sign_in(edit connection)) catch :idle {
-    send_last_lines(edit connection, "You didn't sign in within a minute. Goodbye.\n")
-
-    // This reason gets no second goodbye. After a plain return, the listener would keep the
-    // connection for several more seconds if its client went on typing.
-    fail listener.EndReason.closed
-  }
-}
-
-// A line that isn't a name ends the connection, since the client may speak some other protocol.
-fn sign_in(edit connection: listener.Connection) -> Member? {
-  // Asking for a name that's taken doesn't sign its holder out.
-  claim if succeeds { club.Club.leave never called }
-  claim if succeeds and result is some(member) { club.Club.join(name: member.name) returned true }
-
-  connection.send("Circling With Storks. What's your name, pilot?\n")
-  loop {
-    connection.mark_idle()
-    name = parse_name(connection.read_line(max_line_size)) else {
-      connection.send("A name is 1 to {max_name_size} letters, from a to z. Goodbye.\n")
-      return none
-    }
-
-    if shared_state.change(SharedClub, (state, tx) => state.join(edit tx, name)) {
-      return Member { name }
-    }
-
-    connection.send("That name is taken. Try another.\n")
-  }
-}
-
-// Other pilots are shown the name, so it mustn't be able to pass for anything else.
-fn parse_name(line: [u8]) -> Text? {
-  name = (try line.utf8()).trim().lower_ascii()
-  is_name = 1 <= name.size <= max_name_size and name.bytes.all(byte => byte is 'a'..='z')
-  if is_name { name } else { none }
-}
-
-// The listener calls this whenever a connection ends, unless handle_connection returned normally.
-pub fn send_goodbye(socket: net.Conn, reason: listener.EndReason) {
-  match reason {
-    :full => _ = Net.write(socket, "The sky is full. Try again later.\n")
-    :draining => _ = Net.write(socket, "The airfield is closing. Goodbye.\n")
-    :idle => _ = Net.write(socket, "You've been silent for too long. Goodbye.\n")
-    :too_long => _ = Net.write(socket, "That line is too long. Goodbye.\n")
-    :stopped(_) | :closed | :aborted => {}
-  }
 }

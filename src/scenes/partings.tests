@@ -10,12 +10,13 @@ test "however a connection ends, each tow has had one trace, and the goodbye com
     clients = [connect()]
     clients[0].add("ann\n{each("", "launch\nland home\n")}".bytes)
     wait(2m)
-    clients[0].add(each("", "launch\n", "launch\nland ash\n", "launch\nfly ab").bytes)
+    clients[0].add(each("", "fly ab", "launch\n", "launch\nland ash\n", "launch\nfly ab").bytes)
     parting = each(Parting.all)
     parting.begin(clients)
 
     log = read_to_end(clients[0])
     expect log.ends_with(parting.goodbye)
+    expect log.count("Goodbye.") == parting.goodbye.count("Goodbye.")
     expect log.count("Landmarks rounded: ") == log.count("The tow lets you go")
   })
 }
