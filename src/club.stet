@@ -208,7 +208,7 @@ fn Club.post_results(edit self, edit tx: Tx, take results: List<Result>) {
   results.sort_with((one, other) => one.ranks_before(other))
   for flown in results {
     placing = @boards.enter(flown) else continue
-    @tell(edit tx, flown.pilot, report.placed(flown.task, placing.place))
+    @tell(edit tx, flown.pilot, report.rank_on_board(flown.task, placing.place))
     if placing.takes_lead { @tell_others(edit tx, flown.pilot, report.new_leader(flown)) }
   }
 }

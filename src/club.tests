@@ -52,11 +52,11 @@ fn Robot.play(edit self, edit club: Club) {
   }
 }
 
-// Heads for the next landmark, or if it's low, for a circling flock. The lower it is, the farther
+// Heads for the next turnpoint, or if it's low, for a circling flock. The lower it is, the farther
 // it will go out of its way.
 fn Robot.move_on(edit self, edit club: Club, altitude: Int) {
-  landmark = club.type_line(@name, "tour").lines().get(1)?.trim().cut(',').0
-  reply = club.type_line(@name, if landmark is some(name) { "fly {name}" } else { "land home" })
+  turnpoint = club.type_line(@name, "tour").lines().get(1)?.trim().cut(',').0
+  reply = club.type_line(@name, if turnpoint is some(name) { "fly {name}" } else { "land home" })
   (course, _) = bearing_and_metres(reply.replace("Gliding", ","))
   @is_chasing = false
   if not @reads_birds or altitude > 1200 or reply.contains("to spare") { return }

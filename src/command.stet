@@ -12,7 +12,7 @@ pub type InFlight =
   | slow
   | land_at(field: Text)
   | fields
-  | tour
+  | turnpoints
 
 pub type Command =
   | launch(task: Text)
@@ -77,7 +77,7 @@ fn parse_in_flight(words: [Str]) -> InFlight? {
     ["slow"] => :slow
     ["land", field] => :land_at(field)
     ["fields" | "f"] => :fields
-    ["tour" | "t"] => :tour
+    ["tour" | "t"] => :turnpoints
     else => none
   }
 }

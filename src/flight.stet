@@ -4,8 +4,9 @@ import ./nature/air { Air, tick_seconds }
 import ./nature/geometry { Line }
 import ./nature/land { Field, Land, metre }
 import ./score { Score }
-import ./task { Task, Turnpoint, in_tenths }
+import ./task { Task, Turnpoint }
 import ./track { Fix, Track }
+import ./units
 
 const tow_height = 700 * metre
 const turnpoint_radius = 500
@@ -17,27 +18,27 @@ pub type Event = rounded(turnpoint: Text) | arrived | ended(Landing)
 
 pub type Flight {
   pub readonly glider: Glider,
-  airfield: Field,
+  home: Field,
   pub readonly task: Task,
   pub readonly track: Track,
   pub readonly ticks: Size = 0,
   pub readonly rounded: List<Text> = [],  // The turnpoints' names, in the order they were reached.
 }
-  claim every method { @task == old @task and @airfield == old @airfield }
+  claim every method { @task == old @task and @home == old @home }
   claim every method except [advance] { @rounded == old @rounded }
 
-pub fn Flight.new(land: Land, airfield: Field, task: Task) -> Flight {
-  claim result.glider.position == airfield.position
-  claim result.glider.altitude == land.ground(airfield.position) + 700 * metre
+pub fn Flight.new(land: Land, home: Field, task: Task) -> Flight {
+  claim result.glider.position == home.position
+  claim result.glider.altitude == land.ground(home.position) + 700 * metre
   claim result.glider.pace is :circling and result.rounded.is_empty()
   claim result.task == task and result.ticks == 0
 
-  altitude = land.ground(airfield.position) + tow_height
+  altitude = land.ground(home.position) + tow_height
   Flight {
-    glider: Glider(airfield.position, altitude),
-    airfield,
+    glider: Glider(home.position, altitude),
+    home,
     task,
-    track: Track(Fix { position: airfield.position, altitude }),
+    track: Track(Fix { position: home.position, altitude }),
   }
 }
 
@@ -150,7 +151,7 @@ proof fn first_left_is_first_unrounded(turnpoints: [Turnpoint], rounded: [Text])
 
 // A task is completed by rounding every turnpoint, and landing where the flight began.
 spec fn Flight.is_judged_fairly(self, landing: Landing) -> Bool {
-  is_complete = landing.field == @airfield.name
+  is_complete = landing.field == @home.name
     and every turnpoint in @task.turnpoints { @rounded.has(turnpoint.name) }
   match landing.score {
     :completed(time) => is_complete and time == Duration.from_seconds(5 * @ticks)
@@ -163,11 +164,12 @@ fn Flight.landing(self, land: Land) -> Landing {
 
   field = land.field_at(@glider.position)?.name
   left = @turnpoints_left()
-  if field == @airfield.name and left.is_empty() {
+  if field == @home.name and left.is_empty() {
     return Landing { field, score: :completed(@time()) }
   }
 
-  home = @airfield.position
-  made = max(@task.length(home) - @task.way_to_go(@glider.position, left, home), 0.0)
-  Landing { field, score: :distance(in_tenths(if field is none { made / 2.0 } else { made })) }
+  finish = @home.position
+  made = max(@task.length(finish) - @task.way_to_go(@glider.position, left, finish), 0.0)
+  scored = if field is none { made / 2.0 } else { made }
+  Landing { field, score: :distance(units.to_tenths_of_km(scored)) }
 }

@@ -1,10 +1,9 @@
 import ./nature/air { Wind }
 import ./nature/geometry { Point }
-import ./nature/land { Landmark }
 import ./report
 import ./valley { task_named, valley }
 
-const airfield = Field {
+const home_field = Field {
   name: "ash",
   position: Point { east: 12_000, north: 12_000 },
   crop: :wheat,
@@ -16,15 +15,11 @@ const other_field = Field {
   crop: :wheat,
 }
 
-const tower = Landmark { name: "tower", position: Point { east: 12_000, north: 14_000 } }
-const plain = land.survey([airfield, other_field], [tower], _ => 0)
+const tower = Turnpoint { name: "tower", position: Point { east: 12_000, north: 14_000 } }
+const plain = land.survey([home_field, other_field], [], _ => 0)
 const dead_air = Air { wind: Wind { east: 10, north: -5 } }
 
-const tour = Task {
-  name: "tour",
-  turnpoints: [Turnpoint { name: tower.name, position: tower.position }],
-  is_ordered: false,
-}
+const tower_task = Task { name: "tower", turnpoints: [tower], is_ordered: false }
 
 fn Flight.carry_out(edit self, order: Order) -> List<Event> {
   @steer(order)
@@ -36,17 +31,17 @@ fn Flight.carry_out(edit self, order: Order) -> List<Event> {
   events
 }
 
-test "a landmark is rounded once, and the tour ends back at the airfield" {
-  var flight = Flight(plain, airfield, tour)
+test "a turnpoint is rounded once, and the task ends back at home" {
+  var flight = Flight(plain, home_field, tower_task)
   expect flight.carry_out(:fly_to(tower.position)) == [:rounded("tower"), :arrived]
-  expect flight.carry_out(:land_at(airfield.position))
+  expect flight.carry_out(:land_at(home_field.position))
     == [:ended(Landing { field: "ash", score: :completed(175s) })]
   expect flight.rounded == ["tower"]
 }
 
-test "it's no tour if it misses a landmark, or ends at another field" {
-  (short_by, field, tenths) = each((501, airfield, 0), (500, other_field, 10))
-  var flight = Flight(plain, airfield, tour)
+test "a task isn't completed by a flight that misses a turnpoint, or ends at another field" {
+  (short_by, field, tenths) = each((501, home_field, 0), (500, other_field, 10))
+  var flight = Flight(plain, home_field, tower_task)
   _ = flight.carry_out(:fly_to(tower.position.toward(180, short_by)))
   expect flight.carry_out(:land_at(field.position))
     == [:ended(Landing { field: field.name, score: :distance(tenths) })]
@@ -54,35 +49,36 @@ test "it's no tour if it misses a landmark, or ends at another field" {
 }
 
 test "a glider that's left alone comes down in open country" {
-  var flight = Flight(plain, airfield, tour)
+  var flight = Flight(plain, home_field, tower_task)
   expect flight.carry_out(:circle) == [:ended(Landing { field: none, score: :distance(0) })]
   expect flight.time() == 13m
 }
 
 // This far to one side, the tower is within 500 m for just one metre of the way.
-test "a landmark is rounded between two ticks, wherever they fall" {
+test "a turnpoint is rounded between two ticks, wherever they fall" {
   (aside, is_rounded) = each((500, true), (501, false))
   abeam = tower.position.toward(90, aside)
-  start = Field { ..airfield, position: abeam.toward(180, each(1000..1180)) }
-  var flight = Flight(plain, start, tour)
+  start = Field { ..home_field, position: abeam.toward(180, each(1000..1180)) }
+  var flight = Flight(plain, start, tower_task)
   flight.steer(each(Order.speed_up, Order.slow_down))
   events = flight.carry_out(:fly_to(abeam.toward(0, 1000)))
   expect events == if is_rounded { [:rounded("tower"), :arrived] } else { [:arrived] }
 }
 
-test "a landmark is rounded on a slanting course that only clips its circle" {
+test "a turnpoint is rounded on a slanting course that only clips its circle" {
   bearing = each(0..36) * 10 + 3
   (aside, is_rounded) = each((496, true), (504, false))
   abeam = tower.position.toward((bearing + 90) % 360, aside)
-  var flight = Flight(plain, Field { ..airfield, position: abeam.toward(bearing, 990) }, tour)
+  var flight =
+    Flight(plain, Field { ..home_field, position: abeam.toward(bearing, 990) }, tower_task)
   flight.steer(:speed_up)
   _ = flight.carry_out(:fly_to(abeam.toward((bearing + 180) % 360, 1000)))
   expect flight.rounded.has("tower") == is_rounded
 }
 
 test "a glider that comes down short doesn't round what lay further along its course" {
-  wall = land.survey([], [tower], post => if post.north == 13_500 { 3000 * metre } else { 0 })
-  var flight = Flight(wall, airfield, tour)
+  wall = land.survey([], [], post => if post.north == 13_500 { 3000 * metre } else { 0 })
+  var flight = Flight(wall, home_field, tower_task)
   flight.steer(:fly_to(tower.position))
   while flight.advance(wall, dead_air).is_empty() {}
   expect flight.glider.position.north < 13_500
@@ -93,7 +89,7 @@ test "a turnpoint that's passed out of turn counts only if the order is free" {
   is_ordered = each(true, false)
   elm = Turnpoint { name: "elm", position: other_field.position }
   var flight =
-    Flight(plain, airfield, Task { ..tour, turnpoints: tour.turnpoints + [elm], is_ordered })
+    Flight(plain, home_field, Task { ..tower_task, turnpoints: [tower, elm], is_ordered })
   for point in [elm.position, tower.position] { _ = flight.carry_out(:fly_to(point)) }
   expect flight.rounded.join(" ") == if is_ordered { "tower" } else { "elm tower" }
 

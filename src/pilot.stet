@@ -130,7 +130,7 @@ fn carry_out(edit flight: Flight, action: InFlight) -> Text {
     :fly_to(place) =>
       :fly_to(valley.place_named(place) else return "There's no such place. See the map.")
     :fields => return report.fields(flight.glider, reachable_fields(valley, flight.glider))
-    :tour => return report.tour(flight)
+    :turnpoints => return report.turnpoints_left(flight)
     :circle => :circle
     :fast => :speed_up
     :slow => :slow_down

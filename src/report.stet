@@ -6,7 +6,7 @@ import ./nature/geometry { Point, nearest_compass }
 import ./nature/land { Field, Land }
 import ./reach { Reachable }
 import ./score { Result, Score }
-import ./task { Task, in_tenths }
+import ./task { Task }
 import ./units
 
 // The climb is what the air gives less what the glider sinks, so a change of speed doesn't show.
@@ -56,7 +56,7 @@ pub fn fields_in_brief(reachable: [Reachable], home: Field, arrival_height: Int)
 
 pub fn task_list(tasks: [Task], home: Point) -> Text {
   rows = tasks.map(task => {
-    length = units.kilometres(in_tenths(task.length(home)))
+    length = units.kilometres(units.to_tenths_of_km(task.length(home)))
     turnpoints = task.turnpoints.map(turnpoint => turnpoint.name).join(", ")
     rule = if task.is_ordered { "in that order" } else { "in any order" }
     "  {task.name.pad_end(6)} {length}: {turnpoints}, {rule}"
@@ -66,7 +66,7 @@ pub fn task_list(tasks: [Task], home: Point) -> Text {
 }
 
 pub fn launch(flight: Flight) -> Text {
-  "The tow lets you go at {units.height(flight.glider.altitude)}, circling over home.\n{tour(flight)}"
+  "The tow lets you go at {units.height(flight.glider.altitude)}, circling over home.\n{turnpoints_left(flight)}"
 }
 
 pub fn order(land: Land, glider: Glider, given: Order) -> Text {
@@ -87,7 +87,7 @@ pub fn order(land: Land, glider: Glider, given: Order) -> Text {
   }
 }
 
-pub fn tour(flight: Flight) -> Text {
+pub fn turnpoints_left(flight: Flight) -> Text {
   position = flight.glider.position
   rows = flight.turnpoints_left()
     .map(turnpoint => "\n  {turnpoint.name}, {units.way(position, turnpoint.position)}")
@@ -100,7 +100,7 @@ pub fn tour(flight: Flight) -> Text {
 
 pub fn event(land: Land, flight: Flight, happened: Event) -> Text {
   match happened {
-    :rounded(name) => "You round {place(land, name)}! {tour(flight)}"
+    :rounded(name) => "You round {with_article(land, name)}! {turnpoints_left(flight)}"
     :arrived => "You're there, and start to circle."
     :ended(Landing { score: :completed(_), .. }) =>
       "You land at home, and the {flight.task.name} is complete!"
@@ -110,14 +110,14 @@ pub fn event(land: Land, flight: Flight, happened: Event) -> Text {
 }
 
 // It's "the abbey", but just "barley".
-fn place(land: Land, name: Str) -> Text {
+fn with_article(land: Land, name: Str) -> Text {
   if land.field_named(name) is none { "the {name}" } else { name }
 }
 
 // What the other pilots hear of an event.
 pub fn news(land: Land, pilot: Str, flight: Flight, happened: Event) -> Text? {
   match happened {
-    :rounded(name) => "Radio: {pilot} has rounded {place(land, name)}."
+    :rounded(name) => "Radio: {pilot} has rounded {with_article(land, name)}."
     :ended(Landing { score: :completed(_), .. }) => {
       "Radio: {pilot} has completed the {flight.task.name} in {units.clock(flight.time())}!"
     }
@@ -143,7 +143,9 @@ pub fn result_line(task: Str, scored: Score) -> Text {
   }
 }
 
-pub fn placed(task: Str, rank: Int) -> Text { "You're {units.ordinal(rank)} on the {task} board." }
+pub fn rank_on_board(task: Str, rank: Int) -> Text {
+  "You're {units.ordinal(rank)} on the {task} board."
+}
 
 pub fn new_leader(flown: Result) -> Text {
   "Radio: {flown.pilot} leads the {flown.task} with {flown.score.figure()}."

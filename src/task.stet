@@ -29,8 +29,3 @@ pub fn Task.may_come_next(self, left: [Turnpoint]) -> [Turnpoint] {
 
 // Point.distance_to would round each leg up, and that could tip a score by 0.1 km.
 fn leg(from: Point, to: Point) -> F64 { F64(from.squared_distance_to(to)).sqrt() }
-
-// To the nearest tenth of a kilometre.
-pub fn in_tenths(metres: F64) -> Size {
-  (metres / 100.0).round().to_int() else panic("the map is small")
-}

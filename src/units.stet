@@ -8,7 +8,12 @@ pub fn distance(metres: Int) -> Text {
   if metres < 1000 { "{metres} m" } else { kilometres((metres + 50) / 100) }
 }
 
-pub fn kilometres(in_tenths: Size) -> Text { "{tenths(in_tenths)} km" }
+pub fn kilometres(tenths_of_km: Size) -> Text { "{tenths(tenths_of_km)} km" }
+
+// It rounds to the nearest.
+pub fn to_tenths_of_km(metres: F64) -> Size {
+  (metres / 100.0).round().to_int() else panic("the map is small")
+}
 
 pub fn climb(millimetres_a_second: Int) -> Text {
   rate = millimetres_a_second / 100
