@@ -17,7 +17,6 @@ import ./view { View }
 
 const briefing_interval = 15  // In ticks.
 const sightings_in_briefing = 4
-const rows_in_summary = 3
 
 const no_such_task = "There's no such task. Type tasks for the list."
 
@@ -70,7 +69,14 @@ pub fn Pilot.obey(
     :look => @view(traffic).describe(weather)
     :map => @view(traffic).map(valley, weather)
     :tasks => report.task_list(all_tasks, home.position)
-    :board(task) => show_boards(boards, task)
+    :board(none) => report.board_summary(all_tasks, boards)
+    :board(some(task)) => {
+      if task_named(task) is none {
+        no_such_task
+      } else {
+        report.board_rows(task, boards.rows(task))
+      }
+    }
     :help => command.help
     :quit => {
       @end_flight()
@@ -101,20 +107,6 @@ fn Pilot.launch(edit self, task_name: Str) -> Text {
   flight = Flight(valley, home, task_named(task_name) else return no_such_task)
   @flight = flight
   report.launch(flight)
-}
-
-fn show_boards(boards: Boards, wanted: Text?) -> Text {
-  if wanted is some(name) {
-    return if task_named(name) is none {
-      no_such_task
-    } else {
-      report.board(name, boards.rows(name))
-    }
-  }
-
-  all_tasks
-    .map(task => report.board(task.name, boards.rows(task.name).first_items(rows_in_summary)))
-    .join("\n")
 }
 
 fn carry_out(edit flight: Flight, action: InFlight) -> Text {

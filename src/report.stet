@@ -1,4 +1,5 @@
 // Puts a flight's instruments, events and results into words.
+import ./board { Boards }
 import ./flight { Event, Flight, Landing }
 import ./glider { Glider, Order }
 import ./nature/air { Air }
@@ -151,7 +152,15 @@ pub fn new_leader(flown: Result) -> Text {
   "Radio: {flown.pilot} leads the {flown.task} with {flown.score.figure()}."
 }
 
-pub fn board(task: Str, rows: [Result]) -> Text {
+const rows_in_summary = 3
+
+pub fn board_summary(tasks: [Task], boards: Boards) -> Text {
+  tasks
+    .map(task => board_rows(task.name, boards.rows(task.name).first_items(rows_in_summary)))
+    .join("\n")
+}
+
+pub fn board_rows(task: Str, rows: [Result]) -> Text {
   if rows.is_empty() { return "The {task} board is empty." }
   var text = "The {task} board:"
   for index, row in rows {
