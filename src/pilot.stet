@@ -8,7 +8,7 @@ import ./glider { Order }
 import ./nature/air { Air }
 import ./nature/weather { Weather, only_a_turn_is_felt }
 import ./outbox { Outbox }
-import ./reach { are_fields_in_reach, arrival_height, reachable_fields }
+import ./reach { are_fields_in_reach, reachable_fields, shortlist }
 import ./report
 import ./score { Result }
 import ./sighting { Sighting }
@@ -201,26 +201,25 @@ fn Pilot.fly_through(edit self, here: Air) -> Outcome {
 pub fn Pilot.brief(edit self, weather: Weather, traffic: [Sighting]) {
   claim identical(@flight, old @flight)
 
-  @read_instruments(@air_felt(weather) else return, traffic)
+  ticks = @flight?.ticks else return
+  if ticks % @reading_interval == 0 { @send_reading(@air_felt(weather) else return) }
+
+  // The first briefing comes just after the launch.
+  if ticks % briefing_interval == 1 { @send_briefing(traffic) }
 }
 
-fn Pilot.read_instruments(edit self, here: Air, traffic: [Sighting]) {
-  claim before report.fields_in_brief(shown, goal, height) {
-    old @flight is some(own)
-      and are_fields_in_reach(shown, valley, own.glider)
-      and goal == home
-      and height == reach.height_left_at(valley, own.glider, home.position)
-      and every name: Text { reach.times_named(shown, name) <= 1 }
+fn Pilot.send_reading(edit self, here: Air) {
+  if @flight is some(flight) { @outbox.add(report.reading(valley, flight, here)) }
+}
+
+fn Pilot.send_briefing(edit self, traffic: [Sighting]) {
+  // The fields and the arrival height that are shown are this glider's own.
+  claim before report.fields_in_brief(shown) {
+    old @flight is some(own) and shown.is_true_of(own.glider, valley, home)
   }
 
   flight = @flight else return
-  if flight.ticks % @reading_interval == 0 { @outbox.add(report.reading(valley, flight, here)) }
-
-  // The first briefing comes just after the launch.
-  if flight.ticks % briefing_interval == 1 {
-    @outbox.add(@view(traffic).list_sightings(sightings_in_briefing))
-    proof field_names_differ()
-    arrival = arrival_height(valley, flight.glider, home.position)
-    @outbox.add(report.fields_in_brief(reachable_fields(valley, flight.glider), home, arrival))
-  }
+  @outbox.add(@view(traffic).list_sightings(sightings_in_briefing))
+  proof field_names_differ()
+  @outbox.add(report.fields_in_brief(shortlist(valley, flight.glider, home)))
 }

@@ -37,7 +37,7 @@ pub spec fn is_least_height(spare: Int, land: Land, glider: Glider, to: Point) -
 }
 
 // How far above the ground that glide ends.
-pub spec fn height_left_at(land: Land, glider: Glider, to: Point) -> Int {
+spec fn height_left_at(land: Land, glider: Glider, to: Point) -> Int {
   glider.gliding_altitude() - land.ground(to) - Line(glider.position, to).length * (metre / 20)
 }
 
@@ -49,7 +49,7 @@ pub spec fn are_fields_in_reach(shown: [Reachable], land: Land, glider: Glider) 
     }
 }
 
-pub spec fn times_named(shown: [Reachable], name: Text) -> Int {
+spec fn times_named(shown: [Reachable], name: Text) -> Int {
   shown.count(listed => listed.field.name == name)
 }
 
@@ -81,11 +81,53 @@ pub fn reachable_fields(land: Land, glider: Glider) -> List<Reachable> {
   found
 }
 
-// The fields that a briefing names: home if it's in reach, and then the nearest of the others.
-// Having the height for the distance isn't enough, since a hill may be in the way.
-pub fn shortlist(reachable: [Reachable], home: Field) -> List<Reachable> {
+// What a briefing says of the fields in reach.
+pub data Shortlist {
+  named: List<Reachable>,
+  arrival_height: Int?,  // It's there just when home is in reach, and home is then named first.
+  more: Size,            // How many are in reach and aren't named.
+}
+
+// Whether it names three different fields in reach, or all if there are fewer, and is right about
+// home.
+pub spec fn Shortlist.is_true_of(self, glider: Glider, land: Land, home: Field) -> Bool {
+  (every listed in @named { glide_clears(land, glider, listed.field.position) })
+    and (every name: Text { times_named(@named, name) <= 1 })
+    and (@named.size == 3 or (@named.size < 3 and are_fields_in_reach(@named, land, glider)))
+    and if glide_clears(land, glider, home.position) {
+      @named.first()?.field == home
+        and @arrival_height == height_left_at(land, glider, home.position)
+    } else {
+      @arrival_height is none
+    }
+}
+
+// Having the height for the distance doesn't put home in reach, since a hill may be in the way.
+pub fn shortlist(land: Land, glider: Glider, home: Field) -> Shortlist {
+  claim if land.fields.has(home)
+      and every name: Text { land.fields.count(field => field.name == name) <= 1 } {
+    result.is_true_of(glider, land, home)
+  }
+
+  claim before pick_for_briefing(offered, _) { are_fields_in_reach(offered, land, glider) }
+
+  reachable = reachable_fields(land, glider)
+  named = pick_for_briefing(reachable, home)
+  has_home = named.first()?.field == home
+  Shortlist {
+    more: reachable.size - named.size,
+    named,
+    arrival_height: if has_home { arrival_height(land, glider, home.position) } else { none },
+  }
+}
+
+// Home if it's in reach, and then the nearest of the others.
+fn pick_for_briefing(reachable: [Reachable], home: Field) -> List<Reachable> {
   claim result.size == min(reachable.size, 3)
   claim if reachable.any(listed => listed.field == home) { result.first()?.field == home }
+  claim if reachable.size <= 3 {
+    every listed in reachable { result.has(listed) }
+  }
 
   // It adds no field that's out of reach, and repeats none.
   claim every listed in result { reachable.has(listed) }
@@ -93,6 +135,7 @@ pub fn shortlist(reachable: [Reachable], home: Field) -> List<Reachable> {
 
   var named = reachable.filter(listed => listed.field == home)
     + reachable.filter(listed => listed.field != home)
+  prove every name: Text { times_named(named, name) == times_named(reachable, name) }
   named.truncate(shortlist_size)
   named
 }
@@ -112,7 +155,7 @@ pub fn height_to_spare(land: Land, glider: Glider, to: Point) -> Int? {
 }
 
 // How far above that point a still-air glide would end, if no hill were in the way.
-pub fn arrival_height(land: Land, glider: Glider, to: Point) -> Int {
+fn arrival_height(land: Land, glider: Glider, to: Point) -> Int {
   claim result == height_left_at(land, glider, to)
   claim if glide_clears(land, glider, to) { result > 0 }
 

@@ -4,8 +4,8 @@ import ./flight { Event, Flight, Landing }
 import ./glider { Glider, Order }
 import ./nature/air { Air }
 import ./nature/geometry { Point, nearest_compass }
-import ./nature/land { Field, Land }
-import ./reach { Reachable }
+import ./nature/land { Land }
+import ./reach { Reachable, Shortlist }
 import ./score { Result, Score }
 import ./task { Task }
 import ./units
@@ -44,15 +44,12 @@ pub fn fields(glider: Glider, reachable: [Reachable]) -> Text {
   "Fields in reach in still air:\n{rows.join("\n")}"
 }
 
-pub fn fields_in_brief(reachable: [Reachable], home: Field, arrival_height: Int) -> Text {
-  if reachable.is_empty() { return nothing_in_reach }
-  named = reach.shortlist(reachable, home).map(listed => {
-    arrival = if listed.field == home { " (arrive {units.height(arrival_height)} up)" } else { "" }
-    "{listed.field.name} {units.distance(listed.distance)}{arrival}"
-  })
-
-  more = reachable.size - named.size
-  "Fields in reach: {named.join(", ")}{if more > 0 { " and {more} more" } else { "" }}."
+pub fn fields_in_brief(shortlist: Shortlist) -> Text {
+  if shortlist.named.is_empty() { return nothing_in_reach }
+  var named = shortlist.named.map(listed => "{listed.field.name} {units.distance(listed.distance)}")
+  if shortlist.arrival_height is some(height) { named[0] += " (arrive {units.height(height)} up)" }
+  more = if shortlist.more > 0 { " and {shortlist.more} more" } else { "" }
+  "Fields in reach: {named.join(", ")}{more}."
 }
 
 pub fn task_list(tasks: [Task], home: Point) -> Text {

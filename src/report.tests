@@ -1,7 +1,7 @@
 import ./glider { Pace }
 import ./nature/geometry { Point }
 import ./nature/land { metre }
-import ./reach { reachable_fields }
+import ./reach { reachable_fields, shortlist }
 import ./valley { home, valley }
 
 type Height = Int where 1 <= it <= 1500
@@ -53,9 +53,10 @@ test "each row of the list of fields shows the true distance, bearing and height
 }
 
 test "a briefing names three fields at most, and counts the rest" {
-  glider = Glider(valley.fields[7].position, 850 * metre)
-  reachable = reachable_fields(valley, glider)
-  expect [0, 1, 3, 4].map(count => fields_in_brief(reachable[..count], home, 687 * metre)) == [
+  glider = Glider(home.position, 850 * metre)
+  nearest = reachable_fields(valley, glider).map(listed => listed.field)
+  plains = [0, 1, 3, 4].map(count => land.survey(nearest[..count], [], _ => 150 * metre))
+  expect plains.map(plain => fields_in_brief(shortlist(plain, glider, home))) == [
     "No field is in reach.",
     "Fields in reach: home 0 m (arrive 687 m up).",
     "Fields in reach: home 0 m (arrive 687 m up), gorse 3.1 km, larch 3.4 km.",
@@ -76,10 +77,7 @@ fn glider_at(position: Point, altitude: Int, pace: Pace) -> Glider {
   flier
 }
 
-fn briefing(flier: Glider) -> Text {
-  arrival = reach.arrival_height(valley, flier, home.position)
-  fields_in_brief(reachable_fields(valley, flier), home, arrival)
-}
+fn briefing(flier: Glider) -> Text { fields_in_brief(shortlist(valley, flier, home)) }
 
 fn briefing_over(name: Str, altitude: Int, pace: Pace = :best_glide) -> Text {
   briefing(glider_at(valley.place_named(name) else panic("no such place"), altitude, pace))
