@@ -1,19 +1,25 @@
 import random
 import ./score { Score }
 
-fn lesson(pilot: Str, scored: Score) -> Result { Result { pilot, task: "lesson", score: scored } }
+pub fn lesson(pilot: Str, scored: Score) -> Result {
+  Result { pilot, task: "lesson", score: scored }
+}
+
+// In the order of landing. Two pilots tie, and of those who fly again, one does better, one the
+// same and one worse.
+pub const seven_results: List<Result> = [
+  lesson("ann", :distance(49)),
+  lesson("cat", :distance(104)),
+  lesson("bob", :distance(104)),
+  lesson("dan", :completed(25m)),
+  lesson("ann", :completed(1295s)),
+  lesson("cat", :distance(104)),
+  lesson("dan", :distance(49)),
+]
 
 test "completions lead distances, and among equals the earlier landing leads" {
   var board = Board(), leaders = List<Text>()
-  for flown in [
-    lesson("ann", :distance(49)),
-    lesson("cat", :distance(104)),
-    lesson("bob", :distance(104)),
-    lesson("dan", :completed(25m)),
-    lesson("ann", :completed(1295s)),
-    lesson("cat", :distance(104)),
-    lesson("dan", :distance(49)),
-  ] {
+  for flown in seven_results {
     if board.enter(flown)?.takes_lead == true { leaders.push(flown.pilot) }
   }
 

@@ -1,5 +1,5 @@
+import ./board { lesson, seven_results }
 import ./robot { Robot }
-import ./score { Score }
 
 pub fn club_of(names: [Str], seed: u64 = 1) -> Club {
   var club = Club { sky: Sky(valley, seed) }, tx = Tx.for_test()
@@ -29,13 +29,9 @@ fn Club.land_everyone(edit self) {
 }
 
 // The results all come in one tick.
-fn Club.post_lessons(edit self, scores: [(Str, Score)]) {
+fn Club.post(edit self, results: [Result]) {
   var tx = Tx.for_test()
-  @post_results(edit tx, scores.map(((name, scored)) => Result {
-    pilot: name,
-    task: "lesson",
-    score: scored,
-  }))
+  @post_results(edit tx, results)
 }
 
 // The reply on one line, without its padding.
@@ -83,16 +79,7 @@ test "a flight goes no further once its connection is ending" {
 
 test "a day's results are ranked, announced and kept" {
   var club = club_of(["ann", "bob", "cat", "dan", "eve", "fay"])
-  day: List<(Str, Score)> = [
-    ("ann", :distance(49)),
-    ("cat", :distance(104)),
-    ("bob", :distance(104)),
-    ("dan", :completed(25m)),
-    ("ann", :completed(1295s)),
-    ("cat", :distance(104)),
-    ("dan", :distance(49)),
-  ]
-  for landing in day { club.post_lessons([landing]) }
+  for flown in seven_results { club.post([flown]) }
   radio = [
     "Radio: ann leads the lesson with 4.9 km.",
     "Radio: cat leads the lesson with 10.4 km.",
@@ -105,7 +92,7 @@ test "a day's results are ranked, announced and kept" {
   expect club.ask("eve", "board")
     == "{first_three} The ridge board is empty. The tour board is empty."
 
-  club.post_lessons([("fay", :distance(49)), ("eve", :distance(49))])
+  club.post([lesson("fay", :distance(49)), lesson("eve", :distance(49))])
   expect club.take_standings("eve") == "You're 5th on the lesson board."
   expect club.take_standings("fay") == "You're 6th on the lesson board."
   expect club.ask("eve", "board lesson")
@@ -114,12 +101,12 @@ test "a day's results are ranked, announced and kept" {
 
 test "nobody is told of a place or a lead that's lost in the same tick" {
   var club = club_of(["ann", "bob"])
-  club.post_lessons([("ann", :distance(49)), ("bob", :distance(104))])
+  club.post([lesson("ann", :distance(49)), lesson("bob", :distance(104))])
   expect club.take_standings("ann")
     == "Radio: bob leads the lesson with 10.4 km. You're 2nd on the lesson board."
   expect club.take_standings("bob") == "You're 1st on the lesson board."
 
-  club.post_lessons([("ann", :distance(110)), ("bob", :distance(120))])
+  club.post([lesson("ann", :distance(110)), lesson("bob", :distance(120))])
   expect club.take_standings("ann") == "You're 2nd on the lesson board."
   expect club.take_standings("bob") == "You're 1st on the lesson board."
 }
@@ -136,7 +123,7 @@ test "the 21st name to land the same distance gets its result, and no place" {
     .contains("Result: lesson, 4.9 km.\nYou're 20th on the lesson board.\n")
   expect club.take_outbox("f").text.ends_with("Result: lesson, 4.9 km.\n")
 
-  club.post_lessons([("f", :distance(104))])
+  club.post([lesson("f", :distance(104))])
   expect club.take_standings("f") == "You're 1st on the lesson board."
   expect club.ask("g", "board lesson").ends_with(" 19. i 4.9 km 20. h 4.9 km")
 }
@@ -144,7 +131,7 @@ test "the 21st name to land the same distance gets its result, and no place" {
 test "a pilot who rounds every turnpoint completes the lesson by landing, and not by quitting" {
   var club = club_of(["bob"]), tx = Tx.for_test()
   var robot = Robot("bob", reads_birds: true)
-  club.post_lessons([("bob", :distance(104))])
+  club.post([lesson("bob", :distance(104))])
   _ = type_line(edit club, "bob", "launch lesson")
   while not robot.log.contains("You round larch! Land at home to finish the lesson.\n") {
     expect not robot.has_landed()

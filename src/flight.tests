@@ -1,7 +1,7 @@
 import ./nature/air { Wind }
 import ./nature/geometry { Point }
 import ./report
-import ./valley { task_named, valley }
+import ./valley { FieldNumber, home, position_of, task_named, valley }
 
 const home_field = Field {
   name: "ash",
@@ -97,11 +97,8 @@ test "a turnpoint that's passed out of turn counts only if the order is free" {
   expect flight.rounded.join(" ") == if is_ordered { "tower elm" } else { "elm tower" }
 }
 
-fn place(name: Str) -> Point { valley.place_named(name) else panic("no such place") }
-
 fn launch(task: Str) -> Flight {
-  start = valley.field_named("home") else panic("no home")
-  Flight(valley, start, task_named(task) else panic("no such task"))
+  Flight(valley, home, task_named(task) else panic("no such task"))
 }
 
 // Puts the glider low over a point, and lets it sink for a tick.
@@ -113,28 +110,28 @@ fn Flight.sink_at(edit self, point: Point, metres_up: Int) -> List<Event> {
 // The result of a flight that passes over these places in turn, and stops after 259 ticks.
 fn result_of(task: Str, over: [Str], stop: Point) -> Text {
   var flight = launch(task)
-  for name in over { _ = flight.sink_at(place(name), 100) }
+  for name in over { _ = flight.sink_at(position_of(name), 100) }
   flight.ticks = 258
   :ended(landing) = (flight.sink_at(stop, 1).last() else :arrived) else panic("it's still up")
   report.result_line(task, landing.score)
 }
 
 test result_of {
-  "lesson", [], place("barley")                                  => "Result: lesson, 4.9 km."
-  "lesson", [], place("gorse")                                   => "Result: lesson, 0.0 km."
-  "tour", [], place("kiln")                                      => "Result: tour, 3.1 km."
-  "lesson", ["barley"], place("gorse")                           => "Result: lesson, 10.4 km."
+  "lesson", [], position_of("barley")                            => "Result: lesson, 4.9 km."
+  "lesson", [], position_of("gorse")                             => "Result: lesson, 0.0 km."
+  "tour", [], position_of("kiln")                                => "Result: tour, 3.1 km."
+  "lesson", ["barley"], position_of("gorse")                     => "Result: lesson, 10.4 km."
   "lesson", ["barley"], Point { east: 8900, north: 5300 }        => "Result: lesson, 3.8 km."
-  "tour", ["abbey"], place("vetch")                              => "Result: tour, 25.4 km."
-  "lesson", ["gorse", "barley", "larch"], place("home")          => "Result: lesson, 7.3 km."
-  "lesson", ["gorse", "barley", "gorse", "larch"], place("home") => "Result: lesson completed in 21:35."
-  "ridge", ["nettle", "windmill", "clover"], place("home")       => "Result: ridge completed in 21:35."
-  "tour", ["castle", "abbey", "windmill"], place("home")         => "Result: tour completed in 21:35."
+  "tour", ["abbey"], position_of("vetch")                        => "Result: tour, 25.4 km."
+  "lesson", ["gorse", "barley", "larch"], home.position          => "Result: lesson, 7.3 km."
+  "lesson", ["gorse", "barley", "gorse", "larch"], home.position => "Result: lesson completed in 21:35."
+  "ridge", ["nettle", "windmill", "clover"], home.position       => "Result: ridge completed in 21:35."
+  "tour", ["castle", "abbey", "windmill"], home.position         => "Result: tour completed in 21:35."
 }
 
 test "a metre beyond the home field, a whole task scores half of its distance" {
   (metres, expected) = each((300, " completed in 21:35."), (301, ", 9.4 km."))
-  expect result_of("lesson", ["barley", "gorse", "larch"], place("home").toward(0, metres))
+  expect result_of("lesson", ["barley", "gorse", "larch"], home.position.toward(0, metres))
     == "Result: lesson{expected}"
 }
 
@@ -147,11 +144,11 @@ fn model_way_to_go(from: Point, names: [Str], is_ordered: Bool, rounded: [Bool])
   for order in orders.first_items(if is_ordered { 1 } else { 6 }) {
     var at = from, metres = 0.0
     for next in order.filter(index => not rounded[index]) {
-      metres += metres_between(at, place(names[next]))
-      at = place(names[next])
+      metres += metres_between(at, position_of(names[next]))
+      at = position_of(names[next])
     }
 
-    shortest = min(shortest, metres + metres_between(at, place("home")))
+    shortest = min(shortest, metres + metres_between(at, home.position))
   }
 
   shortest
@@ -160,15 +157,15 @@ fn model_way_to_go(from: Point, names: [Str], is_ordered: Bool, rounded: [Bool])
 fn model_result(task: Str, names: [Str], over: [Str], stop: Point) -> Text {
   is_ordered = task != "tour"
   var rounded = [false; 3]
-  length = model_way_to_go(place("home"), names, is_ordered, rounded)
-  for point in over.map(name => place(name)) + [stop] {
+  length = model_way_to_go(home.position, names, is_ordered, rounded)
+  for point in over.map(name => position_of(name)) + [stop] {
     for index, name in names {
       is_in_turn = not is_ordered or index == 0 or rounded[index - 1]
-      if is_in_turn and metres_between(point, place(name)) <= 500.0 { rounded[index] = true }
+      if is_in_turn and metres_between(point, position_of(name)) <= 500.0 { rounded[index] = true }
     }
   }
 
-  if rounded == [true; 3] and metres_between(stop, place("home")) <= 300.0 {
+  if rounded == [true; 3] and metres_between(stop, home.position) <= 300.0 {
     return "Result: {task} completed in 21:35."
   }
 
@@ -178,7 +175,6 @@ fn model_result(task: Str, names: [Str], over: [Str], stop: Point) -> Text {
 }
 
 type TurnpointNumber = Int where 0 <= it < 3
-type FieldNumber = Int where 0 <= it < 25
 
 test "a result agrees with a plain model, wherever the flight goes and stops" (
   route: List<TurnpointNumber>,
@@ -192,7 +188,7 @@ test "a result agrees with a plain model, wherever the flight goes and stops" (
   )
   names = turnpoints.words().list()
   over = route.map(index => names[index])
-  for stop in [place("home"), valley.fields[field].position, anywhere] {
+  for stop in [home.position, valley.fields[field].position, anywhere] {
     expect result_of(task, over, stop) == model_result(task, names, over, stop)
   }
 }

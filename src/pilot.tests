@@ -2,20 +2,20 @@ import random
 import ./nature/air { tick_seconds }
 import ./nature/geometry { Bearing, Distance, Point }
 import ./nature/land { Field }
+import ./valley { FieldNumber }
 
 type Wait = Int where 0 <= it <= 40
-type Place = Int where 0 <= it < 25
 type TaskNumber = Int where 0 <= it < 3
 
 // Generated text seldom names a place, so there are steps that do.
-type Step = typed(Command) | fly(Bearing, Distance) | head_for(Place) | land_at(Place)
+type Step = typed(Command) | fly(Bearing, Distance) | head_for(FieldNumber) | land_at(FieldNumber)
 
 fn Step.command(self) -> Command {
   match self {
     :typed(request) => request
     :fly(bearing, distance) => :in_flight(:fly_toward(bearing, distance))
-    :head_for(place) => :in_flight(:fly_to(valley.fields[place].name))
-    :land_at(place) => :in_flight(:land_at(valley.fields[place].name))
+    :head_for(number) => :in_flight(:fly_to(valley.fields[number].name))
+    :land_at(number) => :in_flight(:land_at(valley.fields[number].name))
   }
 }
 

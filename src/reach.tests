@@ -1,5 +1,5 @@
 import ./glider { Pace }
-import ./valley { home, valley }
+import ./valley { Height, home, valley }
 
 const origin = Point { east: 2000, north: 12_000 }
 const near = Field { name: "near", position: Point { east: 2000, north: 15_000 }, crop: :wheat }
@@ -41,8 +41,6 @@ test "the arrival height is at the end of the glide, however close a ridge comes
   high = gliding_from(1000 * metre)
   expect arrival_height(with_ridge(740 * metre), high, far.position) == 500 * metre
 }
-
-type Height = Int where 1 <= it <= 1500
 
 test "the fields listed are just those that a glider really gets to in still air" (
   position: Point,

@@ -2,9 +2,7 @@ import ./glider { Pace }
 import ./nature/geometry { Point }
 import ./nature/land { metre }
 import ./reach { reachable_fields, shortlist }
-import ./valley { home, valley }
-
-type Height = Int where 1 <= it <= 1500
+import ./valley { Height, home, position_of, valley }
 
 // Works in floats, along a line of its own. The result is in metres, as are `start` and `length`.
 fn least_height(from: Point, to: Point, start: F64, length: F64) -> F64 {
@@ -80,7 +78,7 @@ fn glider_at(position: Point, altitude: Int, pace: Pace) -> Glider {
 fn briefing(flier: Glider) -> Text { fields_in_brief(shortlist(valley, flier, home)) }
 
 fn briefing_over(name: Str, altitude: Int, pace: Pace = :best_glide) -> Text {
-  briefing(glider_at(valley.place_named(name) else panic("no such place"), altitude, pace))
+  briefing(glider_at(position_of(name), altitude, pace))
 }
 
 test "home comes first however many are nearer, and speed counts toward the arrival height" {
@@ -97,8 +95,7 @@ test "home is named and counted once when it's among the nearest" {
 }
 
 test "the whole list of fields is nearest first, even with home in reach" {
-  gorse = valley.place_named("gorse") else panic("no such place")
-  flier = glider_at(gorse, 320 * metre, :best_glide)
+  flier = glider_at(position_of("gorse"), 320 * metre, :best_glide)
   expect fields(flier, reachable_fields(valley, flier)).lines() == [
     "Fields in reach in still air:",
     "  gorse    stubble  right here         170 m to spare",
