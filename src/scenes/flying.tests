@@ -5,6 +5,19 @@ import ./client { join, reading_times, send, send_until }
 
 with scenarios
 
+const readme: Str = embed "../../README.md"
+
+fn readme_between(start: Str, end: Str) -> Text {
+  (readme.cut_text(start).1 else panic("README.md has changed")).cut_text(end).0
+}
+
+test "the first flight in README.md goes just as it's shown" {
+  with_server(() => {
+    typed = readme_between("(printf '", "'").replace(`\n`, "\n")
+    expect send_until("ann", typed, " board.\n") == readme_between("```text\n", "```")
+  })
+}
+
 test "on the ground, a pilot can look and set the readings, but has no fields or turnpoints" {
   with_server(() => {
     join("ann")
