@@ -60,7 +60,7 @@ pub fn handle_connection(edit connection: listener.Connection) {
   }) catch reason {
     if reason is :idle { send_last_lines(edit connection, too_late) }
 
-    // This mustn't return, or a late client that went on typing would keep its seat for longer.
+    // After a return, the listener would keep a late client for seconds more if it went on typing.
     fail reason
   }
 

@@ -149,7 +149,7 @@ test "whatever a client without a name sends or reads, its seat is free after a 
   })
 }
 
-test "a client without a name can't keep its seat by typing on after its goodbye" {
+test "a client without a name can't keep its seat or its connection by typing on after its goodbye" {
   with_one_seat_left(() => {
     client = connect()
 
@@ -160,6 +160,7 @@ test "a client without a name can't keep its seat by typing on after its goodbye
       wait(100ms)
     }
 
+    expect Net.write(client, "ann\n") is not :sent
     join("bob")
   })
 }
